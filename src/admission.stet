@@ -1,0 +1,73 @@
+// Admits and releases calls at their trunk and their account together, for any number of callers.
+import ./level { CallId, HangupOutcome, Level, Verdict }
+
+// The positions of a call's account and trunk in the list of levels.
+pub data Route { account: Size, trunk: Size } where account != trunk
+
+// The provider is a list with an element for each account and each trunk, and `at` picks one.
+pub port Levels {
+  is_full(at: Int) readonly -> Bool
+  set_up(at: Int, call: CallId, verdict: Verdict) -> Bool
+  hang_up(at: Int, call: CallId) -> HangupOutcome
+  snapshot(at: Int) readonly -> Level
+}
+
+pub locked type LockedLevel { level: Level }
+
+pub fn LockedLevel.new(take level: Level) -> LockedLevel { LockedLevel { level } }
+
+pub LockedLevel is Levels {
+  fn is_full(self, _at: Int) -> Bool { @level.is_full() }
+
+  fn set_up(edit self, _at: Int, call: CallId, verdict: Verdict) -> Bool {
+    @level.set_up(call, verdict)
+  }
+
+  fn hang_up(edit self, _at: Int, call: CallId) -> HangupOutcome { @level.hang_up(call) }
+
+  fn snapshot(self, _at: Int) -> Level { @level }
+}
+
+table judge(is_account_full: Bool, is_trunk_full: Bool) -> Verdict {
+  false | false => :admitted
+  false | true  => :trunk_full
+  true  | false => :account_full
+  true  | true  => :both_full
+}
+
+// Admits or rejects a call. Returns none, and changes nothing, if the setup is a repeat.
+pub fn set_up(call: CallId, route: Route) -> Verdict? {
+  // A call is admitted if both levels had room, and only then.
+  claim before Levels.set_up(_, _, verdict) {
+    (verdict == :admitted)
+      == (Levels.is_full(route.account) returned false
+        and Levels.is_full(route.trunk) returned false)
+  }
+
+  // The account and the trunk each get the same verdict on this call, and no other level gets any.
+  claim Levels.set_up.calls.map(each => each.args.at) == [Int(route.account), Int(route.trunk)]
+  claim Levels.set_up.calls.all(each => each.args.call == call)
+  claim Levels.set_up.calls[0].args.verdict == Levels.set_up.calls[1].args.verdict
+  claim Levels.hang_up never called
+
+  atomic Levels[route.account, route.trunk] {
+    verdict = judge(Levels.is_full(route.account), Levels.is_full(route.trunk))
+    is_new = Levels.set_up(route.account, call, verdict)
+    if Levels.set_up(route.trunk, call, verdict) != is_new { panic("a call has only one route") }
+    if is_new { verdict } else { none }
+  }
+}
+
+// Releases a call if it's up.
+pub fn hang_up(call: CallId, route: Route) -> HangupOutcome {
+  // The account and the trunk each get this call's hangup once, and no other level does.
+  claim Levels.hang_up.calls.map(each => each.args.at) == [Int(route.account), Int(route.trunk)]
+  claim Levels.hang_up.calls.all(each => each.args.call == call)
+  claim Levels.set_up never called
+
+  atomic Levels[route.account, route.trunk] {
+    outcome = Levels.hang_up(route.account, call)
+    if Levels.hang_up(route.trunk, call) != outcome { panic("a call has only one route") }
+    outcome
+  }
+}
