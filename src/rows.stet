@@ -1,0 +1,45 @@
+// Reads a CSV file that has a header, one row at a time.
+import csv
+import io
+import system
+
+pub data Invalid { line: Int, message: Text }
+
+// Passes each row to `handle`, with the number of the line that it starts on.
+pub fn for_each<T: csv.Csv + Owned>(take input: io.Reader, handle: fn(take T, Int) fails Invalid) {
+  var reader = csv.named_line_reader(',')
+  reader.max_row_bytes = system.no_limit
+  var has_header = false
+  input.each_line(system.no_limit, line => {
+    match reader.add_line(line) {
+      :row => handle(decode<T>(reader), reader.line)
+      :invalid(kind) => fail Invalid { line: reader.error_line(), message: "{kind.message()}" }
+      :need_input => if not has_header and not reader.names.is_empty() {
+        check_header<T>(reader.names, reader.line)
+        has_header = true
+      }
+    }
+  })
+
+  if reader.end() is :invalid(kind) {
+    fail Invalid { line: reader.error_line(), message: "{kind.message()}" }
+  }
+
+  if not has_header {
+    fail Invalid { line: 1, message: "expected the header {csv.column_names<T>().join(",")}" }
+  }
+}
+
+fn check_header<T: csv.Csv>(names: [Text], line: Int) {
+  for column in csv.column_names<T>() {
+    if not names.has(column) {
+      fail Invalid { line, message: "the header has no column {column}" }
+    }
+  }
+}
+
+fn decode<T: csv.Csv + Owned>(reader: csv.LineReader) -> T {
+  reader.decode<T>() catch e {
+    fail Invalid { line: reader.line, message: "{e.column}: {e.message}" }
+  }
+}
