@@ -1,0 +1,53 @@
+import system { FakeDisk }
+import ./helpers { ceilings_of, day_of }
+
+with Fs, Disk, FileInfo, FileControl = FakeDisk.new()
+
+fn acme_day(log: [Str]) -> Day {
+  day_of(ceilings_of(["acme,,2", "acme,east,1", "acme,west,1"]), log)
+}
+
+test "records are put in order of time, whatever their offsets, with hangups first in a tie" {
+  day = acme_day([
+    "2027-01-06T09:00:02Z,s1,setup,last,acme,east",
+    "2027-01-06T09:00:02Z,s2,hangup,third,,",
+    "2027-01-06T10:00:01+01:00,s2,setup,second,acme,west",
+    "2027-01-06T09:00:00.999999Z,s1,setup,first,acme,east",
+  ])
+  expect day.records.map(record => day.call_name(record.call))
+    == ["first", "second", "third", "last"]
+  expect day.records.map(record => day.switch_name(record.switch)) == ["s1", "s2", "s2", "s1"]
+}
+
+test "a hangup takes its route from its setup, even one on a later line" {
+  day = acme_day([
+    "2027-01-06T09:00:01Z,s1,hangup,a,acme,east",
+    "2027-01-06T09:00:02Z,s1,hangup,b,acme,east",
+    "2027-01-06T09:00:03Z,s2,setup,a,acme,west",
+  ])
+  expect day.route(day.records[0].call) == Route { account: 0, trunk: 2 }
+  expect day.route(day.records[1].call) is none
+}
+
+test "a setup needs a trunk that has a ceiling" {
+  trunk = each("north", "")
+  expect acme_day(["2027-01-06T09:00:00Z,s1,setup,a,acme,{trunk}"]) fails Invalid { line: 2, .. }
+}
+
+test "a call can't be set up on two trunks" {
+  expect acme_day([
+    "2027-01-06T09:00:00Z,s1,setup,a,acme,east",
+    "2027-01-06T09:00:00Z,s2,setup,a,acme,east",
+    "2027-01-06T09:00:00Z,s1,setup,a,acme,west",
+  ]) fails Invalid { line: 4, message: `call "a" also has a setup on another trunk` }
+}
+
+test "a row needs a time, a switch, an event and a call" {
+  row = each(
+    "09:00,s1,hangup,a,,",
+    "2027-01-06T09:00:00Z,,hangup,a,,",
+    "2027-01-06T09:00:00Z,s1,ring,a,,",
+    "2027-01-06T09:00:00Z,s1,hangup,,,",
+  )
+  expect acme_day([row]) fails Invalid { line: 2, .. }
+}

@@ -1,0 +1,17 @@
+// Makes inputs from rows of CSV. A test that calls these has to provide a FakeDisk.
+import io
+import ./ceilings { Ceilings }
+import ./day { Day }
+
+fn reader_of(text: Str) -> io.Reader {
+  io.save("input", text)
+  io.reader("input")
+}
+
+pub fn ceilings_of(rows: [Str]) -> Ceilings {
+  ceilings.read(reader_of("account,trunk,ceiling\n{rows.join("\n")}"))
+}
+
+pub fn day_of(proposal: Ceilings, rows: [Str]) -> Day {
+  day.read(reader_of("time,switch,event,call,account,trunk\n{rows.join("\n")}"), proposal)
+}
