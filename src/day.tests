@@ -3,7 +3,7 @@ import ./helpers { ceilings_of, day_of }
 
 with Fs, Disk, FileInfo, FileControl = FakeDisk.new()
 
-fn acme_day(log: [Str]) -> Day {
+fn acme_day(log: [Text]) -> Day {
   day_of(ceilings_of(["acme,,2", "acme,east,1", "acme,west,1"]), log)
 }
 

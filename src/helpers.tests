@@ -8,10 +8,10 @@ fn reader_of(text: Str) -> io.Reader {
   io.reader("input")
 }
 
-pub fn ceilings_of(rows: [Str]) -> Ceilings {
+pub fn ceilings_of(rows: [Text]) -> Ceilings {
   ceilings.read(reader_of("account,trunk,ceiling\n{rows.join("\n")}"))
 }
 
-pub fn day_of(proposal: Ceilings, rows: [Str]) -> Day {
+pub fn day_of(proposal: Ceilings, rows: [Text]) -> Day {
   day.read(reader_of("time,switch,event,call,account,trunk\n{rows.join("\n")}"), proposal)
 }

@@ -1,0 +1,110 @@
+// Replays a day with one concurrent replayer for each switch.
+//
+// The replayers share the day's clock. Without that, one could run hours ahead of the others and
+// find room that the real day didn't have. They're tasks and not threads because the clock passes
+// between them at nearly every record, which took twelve times as long across four threads.
+import tasks
+import ./admission { Levels, LockedLevel }
+import ./ceilings { Ceilings }
+import ./day { Day, Record }
+import ./level { Level }
+
+// What became of one record.
+pub type Outcome =
+  | admitted
+  | rejected
+  | repeated_setup
+  | released
+  | early_hangup
+  | duplicate_hangup
+  | hangup_of_rejected
+  | hangup_without_setup
+
+pub type Tally = Map<Outcome, Int>
+
+// `levels` are in the order of the ceilings' `limits`.
+pub data Replay { levels: List<Level>, tally: Tally }
+
+pub fn run(day: Day, ceilings: Ceilings) -> Replay {
+  with Levels = ceilings.limits.map(limit => LockedLevel.new(Level.new(limit.ceiling))) {
+    tally = play_day(day)
+    Replay { levels: List.filled_by(ceilings.limits.size, at => Levels.snapshot(at)), tally }
+  }
+}
+
+// The record at `position` in the day can be played once `after` records have been.
+data Cue { position: Size, after: Size }
+
+// Returns the cues for each switch. A record waits for all those that have earlier turns.
+fn split(day: Day) -> List<List<Cue>> {
+  var scripts = List.filled(day.switches.size, List<Cue>()), turn_start: Size = 0
+  for position, record in day.records {
+    if record.turn() != day.records[turn_start].turn() { turn_start = position }
+    scripts[record.switch].push(Cue { position, after: turn_start })
+  }
+
+  scripts
+}
+
+// Each count of played records has its own key, so a replayer is woken only when its turn comes.
+const count_reached = tasks.Notify.new()
+
+shared port Played = Counter { count, add_one }
+
+type Counter { value: Int = 0 }
+
+fn Counter.count(self) -> Int { @value }
+
+fn Counter.add_one(edit self) {
+  @value += 1
+  count_reached.derive(@value).wake_all()
+}
+
+fn play_day(day: Day) -> Tally {
+  tallies = with Played = Counter {} { tasks.map(split(day), script => play_switch(day, script)) }
+  var total = Tally()
+  for tally in tallies {
+    for outcome, count in tally { total.get_or_insert(outcome, 0) += count }
+  }
+
+  total
+}
+
+fn play_switch(day: Day, script: [Cue]) -> Tally {
+  var tally = Tally()
+  for cue in script {
+    wait_for_turn(cue)
+    tally.increment(play(day, day.records[cue.position]))
+    Played.add_one()
+  }
+
+  tally
+}
+
+fn wait_for_turn(cue: Cue) {
+  // If the turn has already come, give way to the other switches. Otherwise the first one to wake
+  // would win every race with all of its setups, and the others' trunks would get the rejections.
+  has_turn = if Played.count() >= cue.after {
+    tasks.sleep(0s) is :woke
+  } else {
+    count_reached.derive(cue.after).wait_until(forever, () => Played.count() >= cue.after)
+  }
+
+  if not has_turn { panic("nothing cancels a replay") }
+}
+
+fn play(day: Day, record: Record) -> Outcome {
+  route = day.route(record.call) else return :hangup_without_setup
+  match record.event {
+    :setup => {
+      verdict = admission.set_up(record.call, route) else return :repeated_setup
+      if verdict == :admitted { :admitted } else { :rejected }
+    }
+    :hangup => match admission.hang_up(record.call, route) {
+      :released => :released
+      :early => :early_hangup
+      :rejected => :hangup_of_rejected
+      :duplicate => :duplicate_hangup
+    }
+  }
+}

@@ -1,0 +1,156 @@
+import sim
+import system { FakeDisk }
+import ./helpers { ceilings_of, day_of }
+import ./level { Verdict }
+
+with Fs, Disk, FileInfo, FileControl = FakeDisk.new()
+
+// There are few calls, switches and times, so that generated records often tie and repeat.
+// `account` and `trunk` are positions in the ceilings.
+table Call | route: Str  | account: Size | trunk: Size {
+  a        | "acme,east" | 0             | 1
+  b        | "acme,east" | 0             | 1
+  c        | "acme,west" | 0             | 2
+  d        | "acme,west" | 0             | 2
+  e        | "bolt,east" | 3             | 4
+}
+
+const level_names = ["acme,", "acme,east", "acme,west", "bolt,", "bolt,east"]
+
+type Small = Int where 0 <= it <= 3
+data Entry { second: Small, switch: Small, is_setup: Bool, call: Call }
+type Entries = List<Entry> where it.size <= 16
+
+fn Entry.row(self) -> Text {
+  event = if @is_setup { "setup" } else { "hangup" }
+  "2027-01-06T09:00:0{@second}Z,s{@switch},{event},{@call.name},{@call.route}"
+}
+
+fn Call.uses(self, at: Int) -> Bool { at == @account or at == @trunk }
+
+// What a replay leaves at one level.
+data Ending { load: Int, peak: Int, verdicts: Map<Text, Verdict> }
+
+fn first_time(log: [Entry], call: Call, is_setup: Bool) -> Int? {
+  log
+    .filter(entry => entry.call == call and entry.is_setup == is_setup)
+    .map(entry => Int(entry.second))
+    .min()
+}
+
+// The model has no counts or releases. An admitted call is up until the time of its first hangup.
+fn model(limits: [Small], log: [Entry], order: [Call]) -> List<Ending> {
+  var endings = List.filled(5, Ending { load: 0, peak: 0, verdicts: Map() })
+  var admitted = List<Call>()
+  for call in order {
+    now = first_time(log, call, true) else panic("only calls with setups are ordered")
+    up = admitted.filter(other => (first_time(log, other, false) else now + 1) > now)
+    account_fits = up.count(other => other.account == call.account) < limits[call.account]
+    trunk_fits = up.count(other => other.trunk == call.trunk) < limits[call.trunk]
+    verdict: Verdict = match (account_fits, trunk_fits) {
+      (true, true) => :admitted
+      (true, false) => :trunk_full
+      (false, true) => :account_full
+      (false, false) => :both_full
+    }
+
+    if verdict == :admitted { admitted.push(call) }
+    for at in [call.account, call.trunk] {
+      edit ending = endings[at]
+      ending.verdicts[call.name] = verdict
+      if verdict != :admitted { continue }
+      ending.peak = max(ending.peak, up.count(other => other.uses(at)) + 1)
+      if first_time(log, call, false) is none { ending.load += 1 }
+    }
+  }
+
+  endings
+}
+
+// Returns every order of these calls that agrees with the times of their first setups.
+fn orders(log: [Entry], calls: [Call]) -> List<List<Call>> {
+  earliest = calls.filter_map(call => first_time(log, call, true)).min() else return [[]]
+  calls.filter(call => first_time(log, call, true) == earliest).flat_map(first => {
+    orders(log, calls.filter(call => call != first)).map(rest => [first] + rest)
+  })
+}
+
+fn snapshots() -> List<Level> {
+  atomic Levels { List.filled_by(5, at => Levels.snapshot(at)) }
+}
+
+// Each ceiling holds, and each call that's up is counted exactly once at each of its two levels.
+fn counts_are_right(day: Day, limits: [Small]) -> Bool {
+  levels = snapshots()
+  up = Call.all.filter(call => levels[call.trunk].calls.any((id, state) => {
+    day.call_name(id) == call.name and state.is_up()
+  }))
+
+  for at, level in levels {
+    if level.load != up.count(call => call.uses(at)) or level.load > limits[at] { return false }
+  }
+
+  true
+}
+
+fn ending_of(level: Level, day: Day) -> Ending {
+  var verdicts = Map<Text, Verdict>()
+  for id, state in level.calls {
+    if state.verdict is some(verdict) { verdicts[day.call_name(id)] = verdict }
+  }
+
+  Ending { load: level.load, peak: level.peak, verdicts }
+}
+
+fn check_replay(limits: [Small], log: [Entry]) {
+  limit_rows = List.filled_by(5, at => "{level_names[at]},{limits[at]}")
+  log_rows = log.map(entry => entry.row())
+  day = day_of(ceilings_of(limit_rows), log_rows)
+  with Levels = limits.map(limit => LockedLevel.new(Level.new(limit))) {
+    tally =
+      always(() => counts_are_right(day, limits), () => { simulate(only: [], () => play_day(day)) })
+
+    endings = snapshots().map(level => ending_of(level, day))
+    expect orders(log, Call.all).any(order => model(limits, log, order) == endings)
+
+    // Each record has one outcome, and each admitted call is released once or is still up.
+    expect tally.values().sum() == log.size
+    still_up = endings[0].load + endings[3].load
+    ended_early = Call.all.count(
+      call => endings[call.trunk].verdicts.get(call.name) == :admitted
+        and (first_time(log, call, false) else 9) <= (first_time(log, call, true) else 0)
+    )
+    expect (tally.get(:admitted) else 0) == (tally.get(:released) else 0) + ended_early + still_up
+  }
+}
+
+test "any day matches the model, in some order of the setups that tie" (
+  limits: [Small; 5],
+  log: Entries,
+) {
+  check_replay(limits, log)
+}
+
+test "switches that race in a busy day match the model" {
+  check_replay(
+    [2, 1, 2, 1, 1],
+    [
+      Entry { second: 0, switch: 3, is_setup: false, call: :d },
+      Entry { second: 1, switch: 0, is_setup: true, call: :a },
+      Entry { second: 1, switch: 1, is_setup: true, call: :b },
+      Entry { second: 1, switch: 2, is_setup: true, call: :c },
+      Entry { second: 1, switch: 3, is_setup: true, call: :a },
+      Entry { second: 2, switch: 0, is_setup: true, call: :d },
+      Entry { second: 2, switch: 1, is_setup: false, call: :a },
+      Entry { second: 2, switch: 2, is_setup: false, call: :a },
+      Entry { second: 3, switch: 2, is_setup: false, call: :b },
+      Entry { second: 3, switch: 1, is_setup: true, call: :e },
+    ],
+  )
+}
+
+test "switches whose setups tie share the last places" {
+  proposal = ceilings_of(["acme,,10", "acme,t0,10", "acme,t1,10"])
+  log = List.filled_by(20, n => "2027-01-06T09:00:00Z,s{n / 10},setup,{n},acme,t{n / 10}")
+  expect run(day_of(proposal, log), proposal).levels.map(level => level.load) == [10, 5, 5]
+}
