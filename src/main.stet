@@ -1,16 +1,20 @@
-// ceiling-replay CEILINGS
+// ceiling-replay CEILINGS [LOG]
 import cli
 import io
 import system
 import ./ceilings
+import ./day
+import ./replay
+import ./report
 import ./rows
 
-// Checks a file of proposed ceilings.
+// Replays a day's calls against proposed ceilings, and reports how they would have been treated.
 data Options {
   ceilings: cli.File,  // CSV with the columns account, trunk and ceiling
+  log: cli.File?,      // CSV with time, switch, event, call, account and trunk (default: stdin)
 }
 
-Options is cli.Cli { ceilings as "CEILINGS" }
+Options is cli.Cli { ceilings as "CEILINGS", log as "LOG" }
 
 data Failure { exit_code: u8, message: Text }
 
@@ -25,7 +29,14 @@ fn load<T>(file: cli.File?, read: fn(take io.Reader) -> T fails rows.Invalid | i
   }
 }
 
-fn run(options: Options) { _ = load(options.ceilings, ceilings.read) }
+fn run(options: Options) {
+  proposal = load(options.ceilings, ceilings.read)
+  log = load(options.log, input => day.read(input, proposal))
+  text = report.text(proposal, log, replay.run(log, proposal))
+  io.with_stdout(add => add(text)) catch e {
+    fail Failure { exit_code: 3, message: "the report is incomplete: {e}" }
+  }
+}
 
 fn main() -> u8 {
   options = cli.read<Options>("ceiling-replay") catch e { return cli.report(e) }

@@ -10,15 +10,16 @@ import ./day { Day, Record }
 import ./level { Level }
 
 // What became of one record.
-pub type Outcome =
-  | admitted
-  | rejected
-  | repeated_setup
-  | released
-  | early_hangup
-  | duplicate_hangup
-  | hangup_of_rejected
-  | hangup_without_setup
+pub table Outcome      | label: Str {
+  admitted             | "setups admitted"
+  rejected             | "setups rejected"
+  repeated_setup       | "setups that were repeats"
+  released             | "hangups that released a call"
+  early_hangup         | "hangups at or before their setup"
+  duplicate_hangup     | "hangups that were duplicates"
+  hangup_of_rejected   | "hangups of a rejected call"
+  hangup_without_setup | "hangups with no setup in the log"
+}
 
 pub type Tally = Map<Outcome, Int>
 

@@ -18,8 +18,17 @@ expect_text() {
   grep -qF -- "$2" "$1" || { echo "expected '$2' in $1, but got: $(cat "$1")"; exit 1; }
 }
 
-printf 'account,trunk,ceiling\nacme,,1\n' > ceilings.csv
-expect_exit 0 "$PROGRAM" ceilings.csv
+sample=$(dirname "$0")/../sample
+expect_exit 0 "$PROGRAM" "$sample/ceilings.csv" "$sample/day.csv"
+diff "$sample/report.txt" out
+
+expect_exit 1 "$PROGRAM" "$sample/day.csv" "$sample/ceilings.csv"
+expect_text err 'the header has no column ceiling'
+
+if [ -e /dev/full ]; then
+  expect_exit 3 sh -c '"$@" > /dev/full' sh "$PROGRAM" "$sample/ceilings.csv" "$sample/day.csv"
+  expect_text err 'the report is incomplete'
+fi
 
 expect_exit 2 "$PROGRAM" missing
 expect_text err 'no such file or folder'
