@@ -10,7 +10,8 @@ call  account  trunk  switch  set up at
 c4    acme     west   man     2027-01-06T09:03:00.000Z
 c10   bolt     main   gla     2027-01-06T09:31:00.000Z
 
-Records replayed: 18, from 3 switches
+Switches: 3
+Records: 18
 setups admitted                   6
 setups rejected                   4
 setups that were repeats          1

@@ -77,7 +77,6 @@ fn records_section(day: Day, tally: Tally) -> Text {
     row
   })
 
-  switches = day.switches.size.with_noun("switch", "switches")
-  "Records replayed: {day.records.size}, from {switches}\n"
+  "Switches: {day.switches.size}\nRecords: {day.records.size}\n"
     + unicode.format_table(rows, [:left, :right])
 }
