@@ -27,6 +27,7 @@ pub type Ceilings {
   pub readonly limits: List<Limit>,
   routes: Map<(Text, Text), Route>,
 }
+  claim not @limits.is_empty()
 
 // Returns the positions in `limits` of a trunk and its account, if it has a ceiling.
 pub fn Ceilings.route(self, take account: Text, take trunk: Text) -> Route? {
@@ -36,6 +37,7 @@ pub fn Ceilings.route(self, take account: Text, take trunk: Text) -> Route? {
 pub fn read(take input: io.Reader) -> Ceilings {
   var found = List<(Limit, Int)>()
   rows.for_each<Limit>(input, (limit, line) => found.push((limit, line)))
+  if found.is_empty() { fail Invalid { line: 1, message: "there are no ceilings" } }
   found.sort_by(((limit, _)) => limit.names())
 
   var routes = Map<(Text, Text), Route>(), latest_account: Size? = none

@@ -55,6 +55,7 @@ test "a mistake in the ceilings is refused, with its line" with scenarios {
       == refusal(`ceilings:4: account "acme" already has a ceiling, on line 2`)
     expect run_with_ceilings("{header}acme,east,1\nacme,east,1\nacme,,3\n")
       == refusal(`ceilings:3: trunk "east" of account "acme" already has a ceiling, on line 2`)
+    expect run_with_ceilings(header) == refusal("ceilings:1: there are no ceilings")
     expect run_with_ceilings("{header},,2\n") == refusal("ceilings:2: account: can't be blank")
   })
 }
