@@ -2,8 +2,8 @@ account  trunk  ceiling  peak  admitted  rejected  trunk full  account full  bot
 acme     (all)        3     3         4         4           1             2          1         1
 acme     east         2     2         2         3           1             1          1         0
 acme     west         2     2         2         1           0             1          0         1
-bolt     (all)        1     1         2         0           0             0          0         1
-bolt     main         1     1         2         0           0             0          0         1
+bolt     (all)        4     1         2         0           0             0          0         1
+bolt     main         2     1         2         0           0             0          0         1
 
 Calls that never hung up: 2
 call  account  trunk  switch  set up at

@@ -89,5 +89,14 @@ def stampede():
     assert len(set(still_up)) == 4_999 and "first" not in still_up
 
 
+def fair_race():
+    """Switches whose setups tie take turns, so no trunk gets all of the rejections."""
+    ceilings = {("a", ""): 30, ("a", "t0"): 30, ("a", "t1"): 30, ("a", "t2"): 30}
+    records = [(0, "setup", n // 30, f"c{n}", ("a", f"t{n // 30}")) for n in range(90)]
+    levels, _ = replay(ceilings, records)
+    assert [levels[at][-1] for at in ceilings] == [30, 10, 10, 10], levels
+
+
 busy_day()
 stampede()
+fair_race()
