@@ -23,3 +23,16 @@ SPEC.md doesn't settle these. Each has the answer that the program gives today.
 4. A call is released exactly once, however many hangups it has and however early they come. A
    hangup for a call that was never admitted releases nothing.
 5. At the end, each count equals the number of calls still up, and the report lists just those calls.
+
+## Other rules
+- At the same instant, hangups go before setups, so a freed place can be taken at once. A call whose
+  hangup has its setup's time counts as having hung up early.
+- Switches whose setups tie take turns, one setup each.
+- Times are read to the microsecond, and anything finer is dropped.
+- A hangup's account and trunk are ignored, since its setup gives them.
+- A hangup with no setup in the log, as for a call from the day before, is only counted.
+- Names and ids are compared exactly, including case and spaces.
+- A ceiling is a whole number. One of 0 rejects every call, and a trunk's may be above its account's.
+- These are refused, with no report: a malformed row, a setup on a trunk with no ceiling, a trunk
+  whose account has no ceiling, two ceilings for one trunk or account, and a file with no ceilings.
+- Accounts and trunks are reported in order of name, and calls that never hung up oldest first.
