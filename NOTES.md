@@ -31,8 +31,12 @@ SPEC.md doesn't settle these. Each has the answer that the program gives today.
 - Times are read to the microsecond, and anything finer is dropped.
 - A hangup's account and trunk are ignored, since its setup gives them.
 - A hangup with no setup in the log, as for a call from the day before, is only counted.
+- Each hangup is counted once, as the first of these that fits: it has no setup in the log, it's a
+  duplicate, it's at or before its setup, its call was rejected, or it released its call.
 - Names and ids are compared exactly, including case and spaces.
 - A ceiling is a whole number. One of 0 rejects every call, and a trunk's may be above its account's.
 - These are refused, with no report: a malformed row, a setup on a trunk with no ceiling, a trunk
   whose account has no ceiling, two ceilings for one trunk or account, and a file with no ceilings.
 - Accounts and trunks are reported in order of name, and calls that never hung up oldest first.
+- A call that never hung up is listed with the switch and time of its earliest setup. Setups with the
+  same time are taken in the log's order for this.

@@ -3,15 +3,21 @@
 import os
 import random
 import subprocess
-from collections import Counter
+from collections import Counter, namedtuple
 from datetime import datetime, timedelta
 
 MIDNIGHT = datetime(2027, 1, 6)
 VERDICTS = ["admitted", "trunk full", "account full", "both full"]
 
+Report = namedtuple("Report", "levels still_up counts")
+
+
+def timestamp(ms):
+    return (MIDNIGHT + timedelta(milliseconds=ms)).isoformat(timespec="milliseconds") + "Z"
+
 
 def replay(ceilings, records):
-    """Returns the report's numbers for each level, and the calls that never hung up."""
+    """Returns every row of the report's three sections, in order."""
     with open("ceilings.csv", "w") as file:
         print("account,trunk,ceiling", file=file)
         for (account, trunk), ceiling in ceilings.items():
@@ -19,44 +25,70 @@ def replay(ceilings, records):
     with open("day.csv", "w") as file:
         print("time,switch,event,call,account,trunk", file=file)
         for ms, event, switch, call, (account, trunk) in records:
-            time = (MIDNIGHT + timedelta(milliseconds=ms)).isoformat()
-            file.write(f"{time}Z,s{switch},{event},{call},{account},{trunk}\n")
+            file.write(f"{timestamp(ms)},s{switch},{event},{call},{account},{trunk}\n")
 
     command = [os.environ["PROGRAM"], "ceilings.csv", "day.csv"]
     report = subprocess.run(command, check=True, stdout=subprocess.PIPE, text=True).stdout
-    table, still_up, _ = (section.splitlines() for section in report.split("\n\n"))
-    levels = {}
-    for account, trunk, *numbers in map(str.split, table[1:]):
-        levels[account, trunk.replace("(all)", "")] = [int(number) for number in numbers]
-    return levels, [line.split()[0] for line in still_up[2:]]
+    table, still_up, counts = (section.splitlines() for section in report.split("\n\n"))
+    assert still_up[0] == f"Calls that never hung up: {len(still_up[2:])}"
+    return Report(
+        levels=[
+            ((account, trunk.replace("(all)", "")), [int(number) for number in numbers])
+            for account, trunk, *numbers in map(str.split, table[1:])
+        ],
+        still_up=[line.split() for line in still_up[2:]],
+        counts={label: int(count) for label, count in (line.rsplit(None, 1) for line in counts)},
+    )
 
 
 def plain_replay(ceilings, records):
     """Works out the same answer one record at a time."""
-    load, peak, verdicts = Counter(), Counter(), Counter()
-    seen, hung_up, up = set(), set(), {}
-    for _, event, _, call, trunk in sorted(records):  # In a tie, "hangup" sorts before "setup".
+    load, peak, verdicts, counts = Counter(), Counter(), Counter(), Counter()
+    seen, hung_up, up, rows = set(), set(), {}, {}
+    has_setup = {call for _, event, _, call, _ in records if event == "setup"}
+
+    # In a tie, "hangup" sorts before "setup", and otherwise the log's order is kept.
+    for ms, event, switch, call, trunk in sorted(records, key=lambda record: record[:2]):
         if event == "hangup":
+            if call not in has_setup:
+                counts["hangups with no setup in the log"] += 1
+            elif call in hung_up:
+                counts["hangups that were duplicates"] += 1
+            elif call not in seen:
+                counts["hangups at or before their setup"] += 1
+            elif call in up:
+                counts["hangups that released a call"] += 1
+            else:
+                counts["hangups of a rejected call"] += 1
             hung_up.add(call)
             load.subtract(up.pop(call, []))
-        elif call not in seen:
+        elif call in seen:
+            counts["setups that were repeats"] += 1
+        else:
             seen.add(call)
             account = (trunk[0], "")
             trunk_full, account_full = (load[at] == ceilings[at] for at in (trunk, account))
             verdict = VERDICTS[trunk_full + 2 * account_full]
+            counts["setups admitted" if verdict == "admitted" else "setups rejected"] += 1
             for at in (trunk, account):
                 verdicts[at, verdict] += 1
                 if verdict == "admitted":
                     peak[at] = max(peak[at], load[at] + 1)
             if verdict == "admitted" and call not in hung_up:
                 up[call] = [trunk, account]
+                rows[call] = [call, *trunk, f"s{switch}", timestamp(ms)]
                 load.update(up[call])
 
-    levels = {}
-    for at, ceiling in ceilings.items():
+    # If two counts were equal, the report could swap them unnoticed.
+    assert len(set(counts.values())) == 8, counts
+    counts["Switches:"] = len({switch for _, _, switch, _, _ in records})
+    counts["Records:"] = len(records)
+
+    levels = []
+    for at, ceiling in sorted(ceilings.items()):
         admitted, *rejected = (verdicts[at, verdict] for verdict in VERDICTS)
-        levels[at] = [ceiling, peak[at], admitted, sum(rejected), *rejected, load[at]]
-    return levels, list(up)
+        levels.append((at, [ceiling, peak[at], admitted, sum(rejected), *rejected, load[at]]))
+    return Report(levels, [rows[call] for call in up], dict(counts))
 
 
 def busy_day():
@@ -68,13 +100,20 @@ def busy_day():
     records = []
     for number, start in enumerate(rng.sample(range(86_400_000), 250_000)):
         call, trunk = f"c{number}", rng.choice(trunks)
-        for _ in range(2 if rng.random() < 0.01 else 1):
-            records.append((start, "setup", rng.randrange(300), call, trunk))
+        for delay in rng.choices([[0], [0, 0], [0, rng.randrange(400_000)]], [90, 5, 5])[0]:
+            records.append((start + delay, "setup", rng.randrange(300), call, trunk))
         for _ in range(rng.choices([0, 1, 2, 5], [1, 2000, 200, 20])[0]):
             end = start + rng.randrange(-5_000, 360_000)
             records.append((end, "hangup", rng.randrange(300), call, ("", "")))
+    for _ in range(500):
+        call = f"yesterday{rng.randrange(400)}"
+        records.append((rng.randrange(360_000), "hangup", rng.randrange(300), call, ("", "")))
     rng.shuffle(records)
-    assert replay(ceilings, records) == plain_replay(ceilings, records)
+
+    report, expected = replay(ceilings, records), plain_replay(ceilings, records)
+    assert report.levels == expected.levels
+    assert report.still_up == expected.still_up and len(expected.still_up) > 20
+    assert report.counts == expected.counts, (report.counts, expected.counts)
 
 
 def stampede():
@@ -84,17 +123,20 @@ def stampede():
     for switch in range(10_000):
         records.append((1, "setup", switch, f"c{switch}", ("a", "t")))
         records.append((2, "hangup", switch, "first", ("", "")))
-    levels, still_up = replay(ceilings, records)
-    assert levels == {at: [ceilings[at], 5_000, 5_000, 5_001, 0, 5_001, 0, 4_999] for at in ceilings}
-    assert len(set(still_up)) == 4_999 and "first" not in still_up
+    levels, still_up, counts = replay(ceilings, records)
+    assert levels == [(at, [ceilings[at], 5_000, 5_000, 5_001, 0, 5_001, 0, 4_999]) for at in ceilings]
+    assert len({call for call, *_ in still_up}) == len(still_up) == 4_999
+    assert all(row == [f"c{row[3][1:]}", "a", "t", row[3], timestamp(1)] for row in still_up)
+    assert counts["hangups that released a call"] == 1
+    assert counts["hangups that were duplicates"] == 9_999
 
 
 def fair_race():
     """Switches whose setups tie take turns, so no trunk gets all of the rejections."""
     ceilings = {("a", ""): 30, ("a", "t0"): 30, ("a", "t1"): 30, ("a", "t2"): 30}
     records = [(0, "setup", n // 30, f"c{n}", ("a", f"t{n // 30}")) for n in range(90)]
-    levels, _ = replay(ceilings, records)
-    assert [levels[at][-1] for at in ceilings] == [30, 10, 10, 10], levels
+    levels = replay(ceilings, records).levels
+    assert [numbers[-1] for _, numbers in levels] == [30, 10, 10, 10], levels
 
 
 busy_day()
