@@ -1,4 +1,5 @@
 import system { FakeDisk }
+import time
 import ./helpers { ceilings_of, day_of }
 
 with Fs, Disk, FileInfo, FileControl = FakeDisk.new()
@@ -17,6 +18,26 @@ test "records are put in order of time, whatever their offsets, with hangups fir
   expect day.records.map(record => day.call_name(record.call))
     == ["first", "second", "third", "last"]
   expect day.records.map(record => day.switch_name(record.switch)) == ["s1", "s2", "s2", "s1"]
+}
+
+test "times are read to the microsecond, and anything finer is dropped" {
+  day = acme_day([
+    "2027-01-06T09:00:00.000002Z,s1,hangup,third,,",
+    "2027-01-06T09:00:00.0000010Z,s1,setup,second,acme,east",
+    "2027-01-06T09:00:00.000001999999Z,s1,hangup,first,,",
+  ])
+  start = time.parse("2027-01-06T09:00:00Z") else panic("it's a valid time")
+  expect day.records.map(record => record.time - start) == [1us, 1us, 2us]
+  expect day.records.map(record => day.call_name(record.call)) == ["first", "second", "third"]
+}
+
+test "the earliest and latest times, and those around 1970, are put in order" {
+  times: List<Text> = [
+    "0000-01-01T00:00:00.000Z", "1969-12-31T23:59:59.999999Z", "1970-01-01T00:00:00.000Z",
+    "9999-12-31T23:59:59.999999Z",
+  ]
+  day = acme_day(times.reversed().map(at => "{at},s1,hangup,a,,"))
+  expect day.records.map(record => time.format(record.time)) == times
 }
 
 test "a hangup takes its route from its setup, even one on a later line" {

@@ -18,6 +18,14 @@ fn refusal(message: Str) -> CommandResult {
   CommandResult { exit_code: 1, stderr: "ceiling-replay: {message}\n" }
 }
 
+// Returns the report on these rows, with just one space between its columns.
+fn report_on(ceiling_rows: [Text], log_rows: [Text]) -> List<Text> {
+  write_file("ceilings", "account,trunk,ceiling\n{ceiling_rows.join("\n")}")
+  result = run_command("ceilings", input: log_header + log_rows.join("\n"))
+  expect result.exit_code == 0 and result.stderr == ""
+  result.stdout.lines().map(line => line.words().list().join(" "))
+}
+
 fn run_with_ceilings(text: Str) -> CommandResult {
   write_file("ceilings", text)
   run_command("ceilings", input: log_header)
@@ -28,6 +36,78 @@ test "the sample day, from a file or from standard input" with scenarios {
     expected = CommandResult { stdout: sample_report.utf8_lossy() }
     expect run_command("ceilings log") == expected
     expect run_command("ceilings", input: sample_log.utf8_lossy()) == expected
+  })
+}
+
+// Reverses the order of the rows and of the columns, and adds a column at each end.
+fn rearranged(file: [u8]) -> Text {
+  text = file.utf8_lossy()
+  lines = text.lines().map(line => line.split(',').list().reversed().join(","))
+  rows = lines[1..].reversed().map(row => "7,{row},\"one, \"\"two\"\"\"")
+  "region,{lines[0]},note\n{rows.join("\n")}"
+}
+
+test "rows and columns may be in any order, and extra columns are ignored" with scenarios {
+  with_tool(() => {
+    write_file("ceilings", rearranged(sample_ceilings))
+    write_file("log", rearranged(sample_log))
+    expect run_command("ceilings log") == CommandResult { stdout: sample_report.utf8_lossy() }
+  })
+}
+
+test "a file may have a byte-order mark, CR LF and blank lines" with scenarios {
+  with_tool(() => {
+    write_file("ceilings", "\u{feff}{sample_ceilings.utf8_lossy().replace("\n", "\r\n")}")
+    write_file("log", "\u{feff}{sample_log.utf8_lossy().replace("\n", "\r\n\r\n")}")
+    expect run_command("ceilings log") == CommandResult { stdout: sample_report.utf8_lossy() }
+  })
+}
+
+// Each pair would be one name if it were trimmed, folded, normalized or read as a number.
+const lookalikes: List<(Text, Text)> = [
+  ("a", "A"),
+  ("a", " a"),
+  ("a", "a "),
+  ("a b", "a  b"),
+  ("7", "07"),
+  ("\u{e9}", "e\u{301}"),
+]
+
+test "call ids and switches are compared exactly" with scenarios {
+  (one, other) = each(lookalikes)
+  with_tool(() => {
+    report = report_on(
+      ["acme,,2", "acme,east,2"],
+      [
+        "2027-01-06T09:00:00Z,{one},setup,{one},acme,east",
+        "2027-01-06T09:00:01Z,{other},hangup,{other},,",
+      ],
+    )
+    expect report.has("Calls that never hung up: 1") and report.has("Switches: 2")
+    expect report.has("hangups with no setup in the log 1")
+  })
+}
+
+test "accounts and trunks are compared exactly" with scenarios {
+  (one, other) = each(lookalikes)
+  with_tool(() => {
+    write_file("ceilings", "account,trunk,ceiling\n{one},,1\n{one},{one},1")
+    for (account, trunk) in [(one, other), (other, one)] {
+      expect run_command(
+        "ceilings",
+        input: "{log_header}2027-01-06T09:00:00Z,s,setup,c,{account},{trunk}",
+      ) == refusal("standard input:2: trunk \"{trunk}\" of account \"{account}\" has no ceiling")
+    }
+
+    expect run_with_ceilings("account,trunk,ceiling\n{one},,1\n{other},east,1")
+      == refusal("ceilings:3: account \"{other}\" needs a ceiling too, in a row with a blank trunk")
+
+    // Only the last of these trunks has room.
+    report = report_on(
+      ["{one},,0", "{one},{other},0", "{other},,1", "{other},{one},0", "{other},{other},1"],
+      ["2027-01-06T09:00:00Z,s,setup,c,\"{other}\",\"{other}\""],
+    )
+    expect report.has("setups admitted 1")
   })
 }
 
