@@ -36,7 +36,8 @@ SPEC.md doesn't settle these. Each has the answer that the program gives today.
 - Names and ids are compared exactly, including case and spaces.
 - A ceiling is a whole number. One of 0 rejects every call, and a trunk's may be above its account's.
 - These are refused, with no report: a malformed row, a setup on a trunk with no ceiling, a trunk
-  whose account has no ceiling, two ceilings for one trunk or account, and a file with no ceilings.
+  whose account has no ceiling, two ceilings for one trunk or account, a file with no ceilings, and
+  a header that lacks or repeats a column that's used.
 - Accounts and trunks are reported in order of name, and calls that never hung up oldest first.
 - A call that never hung up is listed with the switch and time of its earliest setup. Setups with the
   same time are taken in the log's order for this.

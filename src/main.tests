@@ -55,6 +55,15 @@ test "rows and columns may be in any order, and extra columns are ignored" with 
   })
 }
 
+test "extra columns may share a name, but one that's used may not" with scenarios {
+  with_tool(() => {
+    expect run_with_ceilings("note,account,trunk,note,ceiling\nx,acme,,y,2\n")
+      == run_with_ceilings("account,trunk,ceiling\nacme,,2\n")
+    expect run_with_ceilings("account,ceiling,trunk,ceiling\nacme,1,,2\n")
+      == refusal("ceilings:1: the header has more than one column ceiling")
+  })
+}
+
 test "a file may have a byte-order mark, CR LF and blank lines" with scenarios {
   with_tool(() => {
     write_file("ceilings", "\u{feff}{sample_ceilings.utf8_lossy().replace("\n", "\r\n")}")

@@ -7,7 +7,9 @@ pub data Invalid { line: Int, message: Text }
 
 // Passes each row to `handle`, with the number of the line that it starts on.
 pub fn for_each<T: csv.Csv + Owned>(take input: io.Reader, handle: fn(take T, Int) fails Invalid) {
-  var reader = csv.named_line_reader(',')
+  // Extra columns may share a name. `check_header` refuses a repeat of one that's used.
+  header_rules = csv.HeaderRules { duplicate_names: :first }
+  var reader = csv.named_line_reader_with(csv.Options { header_rules })
   reader.max_row_bytes = system.no_limit
   var has_header = false
   input.each_line(system.no_limit, line => {
@@ -32,8 +34,10 @@ pub fn for_each<T: csv.Csv + Owned>(take input: io.Reader, handle: fn(take T, In
 
 fn check_header<T: csv.Csv>(names: [Text], line: Int) {
   for column in csv.column_names<T>() {
-    if not names.has(column) {
-      fail Invalid { line, message: "the header has no column {column}" }
+    match names.count(name => name == column) {
+      0 => fail Invalid { line, message: "the header has no column {column}" }
+      1 => {}
+      else => fail Invalid { line, message: "the header has more than one column {column}" }
     }
   }
 }
