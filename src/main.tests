@@ -97,6 +97,19 @@ test "call ids and switches are compared exactly" with scenarios {
   })
 }
 
+test "a line break inside quotes is compared exactly too" with scenarios {
+  with_tool(() => {
+    report = report_on(
+      ["acme,,2", "acme,east,2"],
+      [
+        "2027-01-06T09:00:00Z,s,setup,\"a\nb\",acme,east",
+        "2027-01-06T09:00:01Z,s,hangup,\"a\r\nb\",,",
+      ],
+    )
+    expect report.has("Calls that never hung up: 1")
+  })
+}
+
 test "accounts and trunks are compared exactly" with scenarios {
   (one, other) = each(lookalikes)
   with_tool(() => {

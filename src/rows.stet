@@ -1,6 +1,7 @@
 // Reads a CSV file that has a header, one row at a time.
 import csv
 import io
+import streams
 import system
 
 pub data Invalid { line: Int, message: Text }
@@ -12,8 +13,11 @@ pub fn for_each<T: csv.Csv + Owned>(take input: io.Reader, handle: fn(take T, In
   var reader = csv.named_line_reader_with(csv.Options { header_rules })
   reader.max_row_bytes = system.no_limit
   var has_header = false
-  input.each_line(system.no_limit, line => {
-    match reader.add_line(line) {
+
+  // Each line keeps its ending, since that may be part of a quoted cell.
+  var lines = streams.LineReader.new(system.no_limit)
+  while next_line(edit lines, edit input) {
+    match reader.add_line(lines.line_with_ending()) {
       :row => handle(decode<T>(reader), reader.line)
       :invalid(kind) => fail Invalid { line: reader.error_line(), message: "{kind.message()}" }
       :need_input => if not has_header and not reader.names.is_empty() {
@@ -21,7 +25,7 @@ pub fn for_each<T: csv.Csv + Owned>(take input: io.Reader, handle: fn(take T, In
         has_header = true
       }
     }
-  })
+  }
 
   if reader.end() is :invalid(kind) {
     fail Invalid { line: reader.error_line(), message: "{kind.message()}" }
@@ -30,6 +34,10 @@ pub fn for_each<T: csv.Csv + Owned>(take input: io.Reader, handle: fn(take T, In
   if not has_header {
     fail Invalid { line: 1, message: "expected the header {csv.column_names<T>().join(",")}" }
   }
+}
+
+fn next_line(edit lines: streams.LineReader, edit input: io.Reader) -> Bool {
+  lines.next(() => input.next()) catch streams.LineTooLong(_) { panic("lines have no limit") }
 }
 
 fn check_header<T: csv.Csv>(names: [Text], line: Int) {
