@@ -16,16 +16,37 @@ pub locked type LockedLevel { level: Level }
 
 pub fn LockedLevel.new(take level: Level) -> LockedLevel { LockedLevel { level } }
 
+// These claims say that each operation does just what the level's own method does.
 pub LockedLevel is Levels {
-  fn is_full(self, _at: Int) -> Bool { @level.is_full() }
+  fn is_full(self, _at: Int) -> Bool {
+    claim result == (@level.load == @level.ceiling)
+
+    @level.is_full()
+  }
 
   fn set_up(edit self, _at: Int, call: CallId, verdict: Verdict) -> Bool {
+    claim Level.set_up.calls.size == 1 and Level.hang_up never called
+    claim every Level.set_up(level, id, given) returned is_new {
+      identical(level, @level) and id == call and given == verdict and is_new == result
+    }
+
     @level.set_up(call, verdict)
   }
 
-  fn hang_up(edit self, _at: Int, call: CallId) -> HangupOutcome { @level.hang_up(call) }
+  fn hang_up(edit self, _at: Int, call: CallId) -> HangupOutcome {
+    claim Level.hang_up.calls.size == 1 and Level.set_up never called
+    claim every Level.hang_up(level, id) returned outcome {
+      identical(level, @level) and id == call and outcome == result
+    }
 
-  fn snapshot(self, _at: Int) -> Level { @level }
+    @level.hang_up(call)
+  }
+
+  fn snapshot(self, _at: Int) -> Level {
+    claim identical(result, @level)
+
+    @level
+  }
 }
 
 table judge(is_account_full: Bool, is_trunk_full: Bool) -> Verdict {
@@ -42,6 +63,17 @@ pub fn set_up(call: CallId, route: Route) -> Verdict? {
     (verdict == :admitted)
       == (Levels.is_full(route.account) returned false
         and Levels.is_full(route.trunk) returned false)
+  }
+
+  // A rejection names just the levels that were full.
+  claim before Levels.set_up(_, _, verdict) {
+    (verdict is :account_full | :both_full) == Levels.is_full(route.account) returned true
+      and (verdict is :trunk_full | :both_full) == Levels.is_full(route.trunk) returned true
+  }
+
+  // The result is the verdict that both levels recorded, or none if both saw a repeat.
+  claim every Levels.set_up(_, _, verdict) returned is_new {
+    if is_new { result == verdict } else { result is none }
   }
 
   // The account and the trunk each get the same verdict on this call, and no other level gets any.
@@ -64,6 +96,9 @@ pub fn hang_up(call: CallId, route: Route) -> HangupOutcome {
   claim Levels.hang_up.calls.map(each => each.args.at) == [Int(route.account), Int(route.trunk)]
   claim Levels.hang_up.calls.all(each => each.args.call == call)
   claim Levels.set_up never called
+
+  // The result is what the hangup did at both levels.
+  claim every Levels.hang_up(_, _) returned outcome { result == outcome }
 
   atomic Levels[route.account, route.trunk] {
     outcome = Levels.hang_up(route.account, call)

@@ -62,6 +62,10 @@ fn Counter.add_one(edit self) {
 }
 
 fn play_day(day: Day) -> Tally {
+  // Nothing changes one of a call's levels without the other.
+  claim never uses Levels.set_up except [admission.set_up]
+  claim never uses Levels.hang_up except [admission.hang_up]
+
   tallies = with Played = Counter {} { tasks.map(split(day), script => play_switch(day, script)) }
   var total = Tally()
   for tally in tallies {
@@ -95,6 +99,24 @@ fn wait_for_turn(cue: Cue) {
 }
 
 fn play(day: Day, record: Record) -> Outcome {
+  // The record is applied once, to its own call and route, unless its call has no route.
+  spec is_routed = day.route(record.call) is not none
+  claim admission.set_up.calls.size == if is_routed and record.event == :setup { 1 } else { 0 }
+  claim admission.hang_up.calls.size == if is_routed and record.event == :hangup { 1 } else { 0 }
+  claim before admission.set_up(call, route) { call == record.call and day.route(call) == route }
+  claim before admission.hang_up(call, route) { call == record.call and day.route(call) == route }
+
+  // Its outcome is what the levels did with it.
+  claim (result == :hangup_without_setup) == not is_routed
+  claim (result == :admitted) == admission.set_up returned some(:admitted)
+  claim (result == :rejected)
+    == admission.set_up returned some(:trunk_full | :account_full | :both_full)
+  claim (result == :repeated_setup) == admission.set_up returned none
+  claim (result == :released) == admission.hang_up returned :released
+  claim (result == :early_hangup) == admission.hang_up returned :early
+  claim (result == :hangup_of_rejected) == admission.hang_up returned :rejected
+  claim (result == :duplicate_hangup) == admission.hang_up returned :duplicate
+
   route = day.route(record.call) else return :hangup_without_setup
   match record.event {
     :setup => {
