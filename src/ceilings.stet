@@ -29,19 +29,71 @@ pub type Ceilings {
 }
   claim not @limits.is_empty()
 
+  // No account or trunk is there twice, so all of an account's trunks share one count.
+  claim every later in 0..@limits.size {
+    every earlier in 0..later { @limits[earlier].names() < @limits[later].names() }
+  }
+
+  // Every trunk has a route, and each route leads to its own trunk and to the account that owns it.
+  claim every limit in @limits {
+    limit.trunk.is_empty() or @routes.has((limit.account, limit.trunk))
+  }
+
+  claim every names, route in @routes { leads_to(@limits, route, names.0, names.1) }
+
+pub spec fn leads_to(limits: [Limit], route: Route, account: Str, trunk: Str) -> Bool {
+  route.account < limits.size
+    and route.trunk < limits.size
+    and trunk != ""
+    and limits[route.account].account == account
+    and limits[route.account].trunk == ""
+    and limits[route.trunk].account == account
+    and limits[route.trunk].trunk == trunk
+}
+
 // Returns the positions in `limits` of a trunk and its account, if it has a ceiling.
 pub fn Ceilings.route(self, take account: Text, take trunk: Text) -> Route? {
+  claim if result is some(route) { leads_to(@limits, route, account, trunk) }
+  claim (result is not none)
+    == (trunk != "" and @limits.any(limit => limit.account == account and limit.trunk == trunk))
+
   @routes.get((account, trunk))
 }
 
 pub fn read(take input: io.Reader) -> Ceilings {
+  // There's one ceiling for each row that was read.
+  claim if succeeds { result.limits.size == rows.decode<Limit>.calls.size }
+
   var found = List<(Limit, Int)>()
   rows.for_each<Limit>(input, (limit, line) => found.push((limit, line)))
+  Ceilings.of(found)
+}
+
+// Takes each row of the file with the number of its line.
+fn Ceilings.of(take found: List<(Limit, Int)>) -> Ceilings {
+  // No ceiling is lost or changed.
+  claim if succeeds {
+    is_permutation(result.limits, (old found).map(((limit, _)) => limit))
+  }
+
   if found.is_empty() { fail Invalid { line: 1, message: "there are no ceilings" } }
   found.sort_by(((limit, _)) => limit.names())
 
   var routes = Map<(Text, Text), Route>(), latest_account: Size? = none
   for at, (limit, line) in found {
+    invariant if latest_account is some(account) { account < at and found[account].0.trunk == "" }
+    invariant every names, route in routes {
+      leads_to(found.map(row => row.0), route, names.0, names.1)
+    }
+
+    invariant every done in 0..at {
+      found[done].0.trunk.is_empty() or routes.has((found[done].0.account, found[done].0.trunk))
+    }
+
+    invariant every later in 0..at {
+      every earlier in 0..later { found[earlier].0.names() < found[later].0.names() }
+    }
+
     if at > 0 and found[at - 1].0.names() == limit.names() {
       message = "{limit.title()} already has a ceiling, on line {found[at - 1].1}"
       fail Invalid { line, message }
