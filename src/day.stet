@@ -2,7 +2,7 @@
 import csv
 import io
 import ./admission { Route }
-import ./ceilings { Ceilings, Name, trunk_title }
+import ./ceilings { Ceilings, Name, leads_to, trunk_title }
 import ./level { CallId }
 import ./rows { Invalid }
 
@@ -36,6 +36,24 @@ pub type Day {
 
   // A CallId is a position here. A call has no route if the log has only its hangups.
   routes: Map<Text, Route?> = Map(),
+
+  // The records as they were added, one for each row.
+  as_logged: ProofOnly<List<Record>> = proof_only([]),
+}
+  // No record is lost, repeated or changed once it has been added.
+  claim is_permutation(@records, @as_logged)
+
+  // Every record has a known switch and call, and every setup has a route.
+  claim every record in @records {
+    record.switch < @switches.size
+      and 0 <= record.call < @routes.size
+      and (record.event == :hangup or @routes.value_at(record.call) is not none)
+  }
+
+pub spec fn Day.is_in_order(self) -> Bool {
+  every later in 0..@records.size {
+    every earlier in 0..later { @records[earlier].turn() <= @records[later].turn() }
+  }
 }
 
 pub fn Day.route(self, call: CallId) -> Route? { @routes.value_at(call) }
@@ -45,11 +63,10 @@ pub fn Day.call_name(self, call: CallId) -> Str { @routes.key_at(call) }
 pub fn Day.switch_name(self, switch: Size) -> Str { @switches.key_at(switch) }
 
 pub fn read(take input: io.Reader, ceilings: Ceilings) -> Day {
-  claim if succeeds {
-    every at in 1..result.records.size {
-      result.records[at - 1].turn() <= result.records[at].turn()
-    }
-  }
+  claim if succeeds { result.is_in_order() }
+
+  // There's one record for each row that was read.
+  claim if succeeds { result.records.size == rows.decode<Row>.calls.size }
 
   var day = Day {}
   rows.for_each<Row>(input, (row, line) => day.add(row, line, ceilings))
@@ -58,6 +75,42 @@ pub fn read(take input: io.Reader, ceilings: Ceilings) -> Day {
 }
 
 fn Day.add(edit self, row: Row, line: Int, ceilings: Ceilings) {
+  // The row becomes one more record, with exactly the row's time, event, call and switch.
+  claim if succeeds {
+    @records.last() is some(record)
+      and @records == old @records + [record]
+      and record.time == row.time
+      and record.event == row.event
+      and @call_name(record.call) == row.call
+      and @switch_name(record.switch) == row.switch
+  }
+
+  // A setup gives its call the route of the trunk that it names.
+  claim if succeeds and row.event == :setup {
+    @routes.get(row.call) is some(some(route))
+      and leads_to(ceilings.limits, route, row.account, row.trunk)
+  }
+
+  // Nothing else gives a call a route, and earlier records keep their names and routes.
+  claim every name, route in @routes {
+    route == ((old @routes).get(name) else none) or (name == row.call and row.event == :setup)
+  }
+
+  claim every call in 0..old @routes.size {
+    call < @routes.size
+      and @call_name(call) == (old self).call_name(call)
+      and ((old self).route(call) is none or @route(call) == (old self).route(call))
+  }
+
+  claim every switch in 0..old @switches.size {
+    switch < @switches.size and @switch_name(switch) == (old self).switch_name(switch)
+  }
+
+  // Only a setup is refused, and only if its trunk has no ceiling or its call has another trunk.
+  spec named = ceilings.route(row.account, row.trunk)
+  spec known = (old @routes).get(row.call) else none
+  claim fails == (row.event == :setup and (named is none or (known is not none and known != named)))
+
   call = @routes.position_or_insert(row.call, none)
   if row.event == :setup {
     route = ceilings.route(row.account, row.trunk)
@@ -71,5 +124,7 @@ fn Day.add(edit self, row: Row, line: Int, ceilings: Ceilings) {
 
   @switches.add(row.switch)
   switch = @switches.position(row.switch) else panic("the switch was just added")
-  @records.push(Record { time: row.time, switch, event: row.event, call })
+  record = Record { time: row.time, switch, event: row.event, call }
+  @records.push(record)
+  @as_logged = proof_only(@as_logged + [record])
 }
