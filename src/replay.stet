@@ -27,6 +27,8 @@ pub type Tally = Map<Outcome, Int>
 pub data Replay { levels: List<Level>, tally: Tally }
 
 pub fn run(day: Day, ceilings: Ceilings) -> Replay {
+  proved require day.is_in_order()
+
   with Levels = ceilings.limits.map(limit => LockedLevel.new(Level.new(limit.ceiling))) {
     tally = play_day(day)
     Replay { levels: List.filled_by(ceilings.limits.size, at => Levels.snapshot(at)), tally }
@@ -36,10 +38,50 @@ pub fn run(day: Day, ceilings: Ceilings) -> Replay {
 // The record at `position` in the day can be played once `after` records have been.
 data Cue { position: Size, after: Size }
 
-// Returns the cues for each switch. A record waits for all those that have earlier turns.
+// True if the cue waits for all the records that have earlier turns, and for no others.
+spec fn is_timely(records: [Record], cue: Cue) -> Bool {
+  cue.after <= cue.position < records.size and every other in 0..records.size {
+    (other < cue.after) == (records[other].turn() < records[cue.position].turn())
+  }
+}
+
+// Returns the cues for each switch.
 fn split(day: Day) -> List<List<Cue>> {
+  proved require day.is_in_order()
+
+  // Each switch gets just its own records, each once, and in the day's order.
+  claim result.size == day.switches.size
+  claim every switch, script in result {
+    script.map(cue => Int(cue.position))
+      == range_list(0, day.records.size).filter(at => day.records[at].switch == switch)
+  }
+
+  claim every script in result {
+    every cue in script { is_timely(day.records, cue) }
+  }
+
   var scripts = List.filled(day.switches.size, List<Cue>()), turn_start: Size = 0
   for position, record in day.records {
+    invariant scripts.size == day.switches.size
+    invariant every switch, script in scripts {
+      script.map(cue => Int(cue.position))
+        == range_list(0, position).filter(at => day.records[at].switch == switch)
+    }
+
+    invariant every script in scripts {
+      every cue in script { is_timely(day.records, cue) }
+    }
+
+    invariant if position == 0 {
+      turn_start == 0
+    } else {
+      turn_start < position and day.records[turn_start].turn() == day.records[position - 1].turn()
+    }
+
+    invariant every other in 0..turn_start {
+      day.records[other].turn() < day.records[turn_start].turn()
+    }
+
     if record.turn() != day.records[turn_start].turn() { turn_start = position }
     scripts[record.switch].push(Cue { position, after: turn_start })
   }
@@ -62,6 +104,8 @@ fn Counter.add_one(edit self) {
 }
 
 fn play_day(day: Day) -> Tally {
+  proved require day.is_in_order()
+
   // Nothing changes one of a call's levels without the other.
   claim never uses Levels.set_up except [admission.set_up]
   claim never uses Levels.hang_up except [admission.hang_up]
