@@ -89,6 +89,37 @@ fn split(day: Day) -> List<List<Cue>> {
   scripts
 }
 
+// However the day is split, and however the replayers interleave, no record is played before one
+// that has an earlier turn. `played` is the cues in the order that their records were played, so
+// each comes once, and only after as many others as it waits for.
+pub proof fn cues_keep_the_days_order(records: [Record], played: [Cue]) {
+  require played.all_distinct(cue => Int(cue.position))
+  require every count, cue in played { is_timely(records, cue) and cue.after <= count }
+
+  claim every later in 0..played.size {
+    every earlier in 0..later {
+      records[played[earlier].position].turn() <= records[played[later].position].turn()
+    }
+  }
+
+  prove every later in 0..played.size {
+    every earlier in 0..later {
+      records[played[earlier].position].turn() <= records[played[later].position].turn()
+    }
+  } by {
+    // If `later` had the earlier turn, there would be one too many records in the turns before.
+    waited_for = played[earlier].after
+    if played[later].position < waited_for {
+      pigeonhole_in_range(
+        played[..waited_for] + [played[later]],
+        cue => Int(cue.position),
+        0,
+        waited_for,
+      )
+    }
+  }
+}
+
 // Each count of played records has its own key, so a replayer is woken only when its turn comes.
 const count_reached = tasks.Notify.new()
 
@@ -96,9 +127,15 @@ shared port Played = Counter { count, add_one }
 
 type Counter { value: Int = 0 }
 
-fn Counter.count(self) -> Int { @value }
+fn Counter.count(self) -> Int {
+  claim result == @value
+
+  @value
+}
 
 fn Counter.add_one(edit self) {
+  claim @value == old @value + 1
+
   @value += 1
   count_reached.derive(@value).wake_all()
 }
@@ -110,6 +147,14 @@ fn play_day(day: Day) -> Tally {
   claim never uses Levels.set_up except [admission.set_up]
   claim never uses Levels.hang_up except [admission.hang_up]
 
+  // Each switch has a replayer, and nothing else plays or counts a record.
+  claim never uses play except [play_switch]
+  claim never uses Played.add_one except [play_switch]
+  claim if succeeds { play_switch.calls.size == day.switches.size }
+  claim before play_switch(_, script) {
+    every cue in script { is_timely(day.records, cue) }
+  }
+
   tallies = with Played = Counter {} { tasks.map(split(day), script => play_switch(day, script)) }
   var total = Tally()
   for tally in tallies {
@@ -120,6 +165,18 @@ fn play_day(day: Day) -> Tally {
 }
 
 fn play_switch(day: Day, script: [Cue]) -> Tally {
+  // It plays each cue's record once, in order, and only when enough records have been played.
+  claim play.calls.size == script.size
+  claim before play(_, record) {
+    script.get(play.calls.size) is some(cue)
+      and day.records.get(cue.position) == record
+      and any Played.count() returned count { count >= cue.after }
+  }
+
+  // It counts each record once, and only after it has been played.
+  claim Played.add_one.calls.size == script.size
+  claim before Played.add_one() { Played.add_one.calls.size + 1 == play.calls.size }
+
   var tally = Tally()
   for cue in script {
     wait_for_turn(cue)
@@ -131,6 +188,8 @@ fn play_switch(day: Day, script: [Cue]) -> Tally {
 }
 
 fn wait_for_turn(cue: Cue) {
+  claim any Played.count() returned count { count >= cue.after }
+
   // If the turn has already come, give way to the other switches. Otherwise the first one to wake
   // would win every race with all of its setups, and the others' trunks would get the rejections.
   has_turn = if Played.count() >= cue.after {
