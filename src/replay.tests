@@ -75,6 +75,28 @@ fn orders(log: [Entry], calls: [Call]) -> List<List<Call>> {
   })
 }
 
+// Works out what became of one call's records, from their times and its verdict.
+fn model_outcomes(log: [Entry], call: Call, verdict: Verdict?) -> List<Outcome> {
+  setups = log.count(entry => entry.call == call and entry.is_setup)
+  hangups = log.count(entry => entry.call == call and not entry.is_setup)
+  start = first_time(log, call, true) else return List.filled(hangups, Outcome.hangup_without_setup)
+  var outcomes = List.filled(setups - 1, Outcome.repeated_setup)
+  outcomes.push(if verdict == :admitted { :admitted } else { :rejected })
+
+  end = first_time(log, call, false) else return outcomes
+  outcomes.grow_by(hangups - 1, :duplicate_hangup)
+  outcomes.push(
+    if end <= start {
+      :early_hangup
+    } else if verdict == :admitted {
+      :released
+    } else {
+      :hangup_of_rejected
+    }
+  )
+  outcomes
+}
+
 fn snapshots() -> List<Level> {
   atomic Levels { List.filled_by(5, at => Levels.snapshot(at)) }
 }
@@ -121,6 +143,13 @@ fn check_replay(limits: [Small], log: [Entry]) {
         and (first_time(log, call, false) else 9) <= (first_time(log, call, true) else 0)
     )
     expect (tally.get(:admitted) else 0) == (tally.get(:released) else 0) + ended_early + still_up
+
+    outcomes = Call.all.flat_map(call => {
+      model_outcomes(log, call, endings[call.trunk].verdicts.get(call.name))
+    })
+
+    expect Outcome.all.map(outcome => tally.get(outcome) else 0)
+      == Outcome.all.map(outcome => outcomes.count(other => other == outcome))
   }
 }
 
@@ -153,4 +182,14 @@ test "switches whose setups tie share the last places" {
   proposal = ceilings_of(["acme,,10", "acme,t0,10", "acme,t1,10"])
   log = List.filled_by(20, n => "2027-01-06T09:00:00Z,s{n / 10},setup,{n},acme,t{n / 10}")
   expect run(day_of(proposal, log), proposal).levels.map(level => level.load) == [10, 5, 5]
+}
+
+test "switches whose setups tie take turns, whichever of them played the record before" {
+  (previous, places) = (each(0..4), each(1..7))
+  proposal = ceilings_of(["acme,,{places}", "acme,t0,9", "acme,t1,9", "acme,t2,9"])
+  var log = List.filled_by(9, n => "2027-01-06T09:00:00Z,s{n / 3},setup,{n},acme,t{n / 3}")
+  log.push("2027-01-06T08:00:00Z,s{previous},hangup,yesterday,,")
+  loads = run(day_of(proposal, log), proposal).levels.map(level => level.load)
+  expect loads[0] == places
+  expect loads[1..].sorted() == [places / 3, (places + 1) / 3, (places + 2) / 3]
 }
