@@ -133,6 +133,32 @@ test "accounts and trunks are compared exactly" with scenarios {
   })
 }
 
+test "calls that never hung up are listed oldest first, each with its first setup" with scenarios {
+  with_tool(() => {
+    report = report_on(
+      ["b,,9", "b,x,9", "a,,9", "a,y,1", "a,x,9"],
+      [
+        "2027-01-06T09:00:09Z,s0,setup,repeated,a,x",
+        "2027-01-06T09:00:02Z,s1,setup,rejected,a,y",
+        "2027-01-06T09:00:00Z,s2,setup,ended,b,x",
+        "2027-01-06T09:00:05Z,s2,hangup,ended,,",
+        "2027-01-06T09:00:04.000001Z,s3,setup,tied,b,x",
+        "2027-01-06T09:00:04.000001Z,s0,setup,tied,b,x",
+        "2027-01-06T09:00:03Z,s4,setup,repeated,a,x",
+        "2027-01-06T10:00:01+01:00,s5,setup,oldest,a,y",
+      ],
+    )
+    expect report[7..13] == [
+      "Calls that never hung up: 3",
+      "call account trunk switch set up at",
+      "oldest a y s5 2027-01-06T09:00:01.000Z",
+      "repeated a x s4 2027-01-06T09:00:03.000Z",
+      "tied b x s3 2027-01-06T09:00:04.000001Z",
+      "",
+    ]
+  })
+}
+
 test "a day with no calls has none that never hung up" with scenarios {
   with_tool(() => {
     result = run_command("ceilings", input: log_header)
