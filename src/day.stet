@@ -87,7 +87,8 @@ fn Day.add(edit self, row: Row, line: Int, ceilings: Ceilings) {
 
   // A setup gives its call the route of the trunk that it names.
   claim if succeeds and row.event == :setup {
-    @routes.get(row.call) is some(some(route))
+    @records.last() is some(record)
+      and @route(record.call) is some(route)
       and leads_to(ceilings.limits, route, row.account, row.trunk)
   }
 
