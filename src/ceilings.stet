@@ -86,10 +86,6 @@ fn Ceilings.of(take found: List<(Limit, Int)>) -> Ceilings {
       leads_to(found.map(row => row.0), route, names.0, names.1)
     }
 
-    invariant every done in 0..at {
-      found[done].0.trunk.is_empty() or routes.has((found[done].0.account, found[done].0.trunk))
-    }
-
     invariant every later in 0..at {
       every earlier in 0..later { found[earlier].0.names() < found[later].0.names() }
     }

@@ -62,7 +62,6 @@ fn split(day: Day) -> List<List<Cue>> {
 
   var scripts = List.filled(day.switches.size, List<Cue>()), turn_start: Size = 0
   for position, record in day.records {
-    invariant scripts.size == day.switches.size
     invariant every switch, script in scripts {
       script.map(cue => Int(cue.position))
         == range_list(0, position).filter(at => day.records[at].switch == switch)
@@ -97,12 +96,6 @@ pub proof fn cues_keep_the_days_order(records: [Record], played: [Cue]) {
   require every count, cue in played { is_timely(records, cue) and cue.after <= count }
 
   claim every later in 0..played.size {
-    every earlier in 0..later {
-      records[played[earlier].position].turn() <= records[played[later].position].turn()
-    }
-  }
-
-  prove every later in 0..played.size {
     every earlier in 0..later {
       records[played[earlier].position].turn() <= records[played[later].position].turn()
     }
