@@ -46,20 +46,41 @@ switches race, as they did live. [NOTES.md](NOTES.md) has the details. The whole
 memory: ten million calls on 200 switches took about 30 s and 3 GB.
 
 ## What's proved, and what's tested
-Proved:
-- Each trunk's and account's count equals the number of calls that it has up.
-- No count or peak is above its ceiling. This rests on a check for room that's made on every admission.
-- A setup's verdict is "admitted" exactly when its trunk and its account both said that they had room,
-  and both are given that same verdict. A rejected or repeated setup changes no count.
-- A hangup is given to both of its call's levels. At each, it lowers the count by one if the call is
-  up and changes no count otherwise, and that call is never up again.
-- The records are sorted by time, with hangups before setups at the same instant.
+Proved, each for its own step of the replay:
+- **Ceilings.** There's one for each row that was read, and no account or trunk has two. Looking up a
+  trunk that has a ceiling finds that trunk and the account that owns it. Any other finds nothing.
+- **The log.** There's one record for each row that was read. A row's record has exactly its time,
+  event, call id and switch, and a setup ties its call to the trunk that it names. A well-formed row is
+  refused exactly when it's a setup whose trunk has no ceiling, or whose call has another trunk.
+- **Sorting.** The records are sorted by time, with hangups before setups at the same instant, and
+  none is lost, repeated or changed.
+- **Splitting.** Each switch gets just its own records, in order. Each record is set to wait for as
+  many records as come before it in the day, not counting those that tie with it.
+- **The day's order.** A replayer plays each of its records once, only after the shared count of played
+  records has reached that number, and adds to the count only afterward. In any order that keeps to
+  those waits, no record is played before an earlier one.
+- **Counts.** Each trunk's and account's count equals the number of calls that it has up. No count or
+  peak is above its ceiling, which rests on a check for room that's made on every admission.
+- **Setups.** A verdict is "admitted" exactly when the trunk and the account both said that they had
+  room, and a rejection names just those that said they were full. Both are given that same verdict. A
+  rejected or repeated setup changes no count.
+- **Hangups.** A hangup is given to both of its call's levels. At each, it lowers the count by one if
+  the call is up and changes no count otherwise, and that call is never up again.
+- **What became of a record** is what its two levels did with it. No other code in a replay changes a
+  level.
+- **The calls that never hung up** are just those that have a setup in the log and are up at their
+  trunk. Each is picked once, with its earliest setup, and they're oldest first.
 
 Checked at run time: a call's trunk and account agree on what each of its records did.
 
 Only tested:
+- How the replayers fit together, since the proofs follow one at a time. That covers giving each switch
+  its replayer, sharing one count of played records, waking each replayer so that the replay ends, and
+  taking turns in a tie. So the whole of "rejected only if full at that time of the day" is tested, by
+  comparing generated days with a simple model.
 - No replayer sees or acts on a call that's counted at just one level, and concurrent setups and
   hangups match some sequential order. Simulations check both ceilings and both counts at every step.
-- The replayers keep to the day's order, and each rejection has the right cause. Generated days are
-  compared with a simple model, and so is the built program's report on 250,000 calls.
-- Reading the files, finding a call's trunk and account, and writing the report.
+- Parsing the CSV and its times, handing on each row as it was parsed, accepting valid ceilings, and
+  starting each level with its own ceiling.
+- Adding up the rejections and what became of the records, and writing the report. Every row of the
+  built program's report on 250,000 calls is compared with a simple model's.
