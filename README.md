@@ -66,8 +66,8 @@ Proved, each for its own step of the replay:
   rejected or repeated setup changes no count.
 - **Hangups.** A hangup is given to both of its call's levels. At each, it lowers the count by one if
   the call is up and changes no count otherwise, and that call is never up again.
-- **What became of a record** is what its two levels did with it. No other code in a replay changes a
-  level.
+- **What became of a record** is what its two levels did with it. A replayer changes a level only
+  by such a setup or hangup.
 - **The calls that never hung up** are just those that have a setup in the log and are up at their
   trunk. Each is picked once, with its earliest setup, and they're oldest first.
 

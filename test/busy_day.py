@@ -124,7 +124,8 @@ def stampede():
         records.append((1, "setup", switch, f"c{switch}", ("a", "t")))
         records.append((2, "hangup", switch, "first", ("", "")))
     levels, still_up, counts = replay(ceilings, records)
-    assert levels == [(at, [ceilings[at], 5_000, 5_000, 5_001, 0, 5_001, 0, 4_999]) for at in ceilings]
+    numbers = [5_000, 5_000, 5_001, 0, 5_001, 0, 4_999]
+    assert levels == [(at, [ceiling, *numbers]) for at, ceiling in ceilings.items()]
     assert len({call for call, *_ in still_up}) == len(still_up) == 4_999
     assert all(row == [f"c{row[3][1:]}", "a", "t", row[3], timestamp(1)] for row in still_up)
     assert counts["hangups that released a call"] == 1
