@@ -133,6 +133,36 @@ test "accounts and trunks are compared exactly" with scenarios {
   })
 }
 
+test "a name that could pass for another is shown in quotes" with scenarios {
+  with_tool(() => {
+    report = report_on(
+      ["acme,,3", "acme,(all),2", "acme,main line,1"],
+      [
+        "2027-01-06T09:00:00Z,s,setup,c1 ,acme,(all)",
+        "2027-01-06T09:00:01Z,s\t,setup,c1\u{200e},acme,main line",
+        "2027-01-06T09:00:02Z,s,hangup,c1,,",
+      ],
+    )
+    expect report[1..9] == [
+      "acme (all) 3 2 2 0 0 0 0 2",
+      `acme "(all)" 2 1 1 0 0 0 0 1`,
+      "acme main line 1 1 1 0 0 0 0 1",
+      "",
+      "Calls that never hung up: 2",
+      "call account trunk switch set up at",
+      `"c1 " acme "(all)" s 2027-01-06T09:00:00.000Z`,
+      `"c1\u{200e}" acme main line "s\u{9}" 2027-01-06T09:00:01.000Z`,
+    ]
+  })
+}
+
+test "a refusal shows what's invisible in a name" with scenarios {
+  with_tool(() => {
+    expect run_with_ceilings("account,trunk,ceiling\nacme,,2\nacme\u{200b},east,1").stderr
+      .contains(`account "acme\u{200b}" needs a ceiling too`)
+  })
+}
+
 test "calls that never hung up are listed oldest first, each with its first setup" with scenarios {
   with_tool(() => {
     report = report_on(
