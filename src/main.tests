@@ -1,4 +1,5 @@
 // These tests run the real main on a simulated machine.
+import unicode
 import server/scenarios { CommandResult, run_command, start_command, write_file }
 
 const sample_ceilings: [u8] = embed "../sample/ceilings.csv"
@@ -18,12 +19,16 @@ fn refusal(message: Str) -> CommandResult {
   CommandResult { exit_code: 1, stderr: "ceiling-replay: {message}\n" }
 }
 
-// Returns the report on these rows, with just one space between its columns.
-fn report_on(ceiling_rows: [Text], log_rows: [Text]) -> List<Text> {
+fn exact_report_on(ceiling_rows: [Text], log_rows: [Text]) -> Text {
   write_file("ceilings", "account,trunk,ceiling\n{ceiling_rows.join("\n")}")
   result = run_command("ceilings", input: log_header + log_rows.join("\n"))
   expect result.exit_code == 0 and result.stderr == ""
-  result.stdout.lines().map(line => line.words().list().join(" "))
+  result.stdout
+}
+
+// Returns the report on these rows, with just one space between its columns.
+fn report_on(ceiling_rows: [Text], log_rows: [Text]) -> List<Text> {
+  exact_report_on(ceiling_rows, log_rows).lines().map(line => line.words().list().join(" "))
 }
 
 fn run_with_ceilings(text: Str) -> CommandResult {
@@ -160,6 +165,76 @@ test "a refusal shows what's invisible in a name" with scenarios {
   with_tool(() => {
     expect run_with_ceilings("account,trunk,ceiling\nacme,,2\nacme\u{200b},east,1").stderr
       .contains(`account "acme\u{200b}" needs a ceiling too`)
+  })
+}
+
+// These are easily lost or confused in a table, or are what a table might write in their place.
+const name_parts: List<Text> = [
+  "a",
+  " ",
+  "\t",
+  "\n",
+  "\u{a0}",
+  "\u{200b}",
+  "\u{200e}",
+  "\u{fffd}",
+  "(all)",
+  "\"",
+  `\`,
+  `\u{9}`,
+]
+
+// Returns every name of one or two parts, both bare and in quotes.
+fn odd_names() -> List<Text> {
+  bare = name_parts + name_parts.flat_map(first => name_parts.map(second => first + second))
+  Set.of(bare + bare.map(name => "\"{name}\"")).keys()
+}
+
+fn csv_cell(name: Str) -> Text { "\"{name.replace("\"", "\"\"")}\"" }
+
+// Returns a line as a reader sees it, with nothing invisible and only one kind of space.
+fn as_seen(line: Str) -> Text {
+  var seen = ""
+  for char in line.chars {
+    if char.is_space() {
+      seen.push(' ')
+    } else if not unicode.is_default_ignorable(char) {
+      seen.push_char(char)
+    }
+  }
+
+  seen
+}
+
+fn section_as_seen(report: Str, section: Int) -> List<Text> {
+  report.split_text("\n\n").list()[section].lines().map(line => as_seen(line))
+}
+
+test "no two accounts or trunks look the same in the report" with scenarios {
+  cells = odd_names().map(name => csv_cell(name))
+  rows = cells.map(cell => "{cell},,1") + cells.map(cell => "a,{cell},1")
+  with_tool(() => {
+    expect Set.of(section_as_seen(exact_report_on(rows, []), 0)[1..]).size == rows.size
+  })
+}
+
+test "no two names look the same among the calls that never hung up" with scenarios {
+  column = each("call", "account", "trunk", "switch")
+  var ceiling_rows = Set<Text>(), log_rows = List<Text>()
+  for number, name in odd_names() {
+    call = if column == "call" { csv_cell(name) } else { number.zero_pad(4) }
+    account = csv_cell(if column == "account" { name } else { "x" })
+    trunk = csv_cell(if column == "trunk" { name } else { "x" })
+    switch = csv_cell(if column == "switch" { name } else { "x" })
+    ceiling_rows.extend(["{account},,999", "{account},{trunk},999"])
+    log_rows.push("2027-01-06T09:00:00Z,{switch},setup,{call},{account},{trunk}")
+  }
+
+  with_tool(() => {
+    // Without the calls' numbers, the rows differ only in the one column.
+    lines = section_as_seen(exact_report_on(ceiling_rows.keys(), log_rows), 1)
+    rows = lines[2..].map(line => if column == "call" { line[..] } else { line[4..] })
+    expect Set.of(rows).size == log_rows.size
   })
 }
 
