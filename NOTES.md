@@ -34,6 +34,10 @@ SPEC.md doesn't settle these. Each has the answer that the program gives today.
 - Each hangup is counted once, as the first of these that fits: it has no setup in the log, it's a
   duplicate, it's at or before its setup, its call was rejected, or it released its call.
 - Names and ids are compared exactly, including case and spaces.
+- The report puts a name in quotes if it could be misread: it's `(all)`, starts with a quote, has a
+  space at either end or two in a row, or has a character that can't be seen. Between quotes, there
+  and in a refusal, such a character is written like `\u{200b}`, and `"` and `\` get a backslash.
+  Letters that only look alike, such as a Latin and a Cyrillic a, are shown as they are.
 - A ceiling is a whole number. One of 0 rejects every call, and a trunk's may be above its account's.
 - These are refused, with no report: a malformed row, a setup on a trunk with no ceiling, a trunk
   whose account has no ceiling, two ceilings for one trunk or account, a file with no ceilings, and

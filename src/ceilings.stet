@@ -3,6 +3,7 @@ import csv
 import io
 import ./admission { Route }
 import ./level { Ceiling }
+import ./names { quoted }
 import ./rows { Invalid }
 
 pub type Name = Text where not it.is_empty(), "can't be blank"
@@ -15,11 +16,11 @@ Limit is csv.Csv
 fn Limit.names(self) -> (Str, Str) { (@account, @trunk) }
 
 fn Limit.title(self) -> Text {
-  if @trunk.is_empty() { "account \"{@account}\"" } else { trunk_title(@account, @trunk) }
+  if @trunk.is_empty() { "account {quoted(@account)}" } else { trunk_title(@account, @trunk) }
 }
 
 pub fn trunk_title(account: Str, trunk: Str) -> Text {
-  "trunk \"{trunk}\" of account \"{account}\""
+  "trunk {quoted(trunk)} of account {quoted(account)}"
 }
 
 pub type Ceilings {
@@ -100,7 +101,7 @@ fn Ceilings.of(take found: List<(Limit, Int)>) -> Ceilings {
     } else if latest_account is some(account) and found[account].0.account == limit.account {
       routes[(limit.account, limit.trunk)] = Route { account, trunk: at }
     } else {
-      message = "account \"{limit.account}\" needs a ceiling too, in a row with a blank trunk"
+      message = "account {quoted(limit.account)} needs a ceiling too, in a row with a blank trunk"
       fail Invalid { line, message }
     }
   }

@@ -4,6 +4,7 @@ import io
 import ./admission { Route }
 import ./ceilings { Ceilings, Name, leads_to, trunk_title }
 import ./level { CallId }
+import ./names { quoted }
 import ./rows { Invalid }
 
 pub type Event = hangup | setup
@@ -117,7 +118,7 @@ fn Day.add(edit self, row: Row, line: Int, ceilings: Ceilings) {
     route = ceilings.route(row.account, row.trunk)
       else fail Invalid { line, message: "{trunk_title(row.account, row.trunk)} has no ceiling" }
     if @route(call) is some(earlier) and earlier != route {
-      fail Invalid { line, message: "call \"{row.call}\" also has a setup on another trunk" }
+      fail Invalid { line, message: "call {quoted(row.call)} also has a setup on another trunk" }
     }
 
     @routes.value_at(call) = route

@@ -5,6 +5,7 @@ import ./admission { Route }
 import ./ceilings { Ceilings, Limit }
 import ./day { Day, Record }
 import ./level { CallId, Level, Verdict }
+import ./names { all_trunks, cell }
 import ./replay { Outcome, Replay, Tally }
 
 pub fn text(ceilings: Ceilings, day: Day, replay: Replay) -> Text {
@@ -43,8 +44,8 @@ fn level_row(limit: Limit, level: Level) -> List<Text> {
     both_full,
     level.load,
   ]
-  names: List<Text> = [limit.account, if limit.trunk.is_empty() { "(all)" } else { limit.trunk }]
-  names + numbers.map(number => "{number}")
+  trunk: Text = if limit.trunk.is_empty() { all_trunks } else { cell(limit.trunk) }
+  [cell(limit.account), trunk] + numbers.map(number => "{number}")
 }
 
 fn count(level: Level, verdict: Verdict) -> Int {
@@ -117,10 +118,10 @@ fn still_up_section(limits: [Limit], day: Day, levels: [Level]) -> Text {
   for record in setups {
     limit = limits[route_of(record, day).trunk]
     rows.push([
-      day.call_name(record.call),
-      limit.account,
-      limit.trunk,
-      day.switch_name(record.switch),
+      cell(day.call_name(record.call)),
+      cell(limit.account),
+      cell(limit.trunk),
+      cell(day.switch_name(record.switch)),
       time.format(record.time),
     ])
   }
