@@ -29,6 +29,16 @@ pub data Replay { levels: List<Level>, tally: Tally }
 pub fn run(day: Day, ceilings: Ceilings) -> Replay {
   proved require day.is_in_order()
 
+  // Nothing changes one of a call's levels without the other.
+  claim never uses Levels.set_up except [admission.set_up]
+  claim never uses Levels.hang_up except [admission.hang_up]
+
+  // A call is admitted or released only when a replayer plays a record, in one replay of the day.
+  claim never uses admission.set_up except [play]
+  claim never uses admission.hang_up except [play]
+  claim never uses play except [play_day]
+  claim play_day.calls.size <= 1
+
   with Levels = ceilings.limits.map(limit => LockedLevel.new(Level.new(limit.ceiling))) {
     tally = play_day(day)
     Replay { levels: List.filled_by(ceilings.limits.size, at => Levels.snapshot(at)), tally }
@@ -135,10 +145,6 @@ fn Counter.add_one(edit self) {
 
 fn play_day(day: Day) -> Tally {
   proved require day.is_in_order()
-
-  // Nothing changes one of a call's levels without the other.
-  claim never uses Levels.set_up except [admission.set_up]
-  claim never uses Levels.hang_up except [admission.hang_up]
 
   // Each switch has a replayer, and nothing else plays or counts a record.
   claim never uses play except [play_switch]
