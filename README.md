@@ -41,9 +41,15 @@ The log has a row for each setup and hangup, with an RFC 3339 time:
     2027-01-06T09:00:00Z,lon,setup,c1,acme,east
     2027-01-06T09:10:00Z,lon,hangup,c1,,
 
-Hangups may be duplicated, or come before their setups. Setups with the same time on different
-switches race, as they did live. [NOTES.md](NOTES.md) has the details. The whole day is held in
-memory: ten million calls on 200 switches took about 30 s and 3 GB.
+Hangups may be duplicated, or come before their setups. Two things in a log can skew the report, and
+[NOTES.md](NOTES.md) has the details:
+- **Coarse times.** When setups have the same time, their switches take turns, which favors the quiet
+  ones, and the order of the rows can decide who wins. With whole seconds, a busy account's rejections
+  can fall on the wrong trunks, so use milliseconds or finer.
+- **Reused ids.** Each call needs an id of its own for the whole day. A later call with the same id is
+  taken for a repeat, and adds no load.
+
+The whole day is held in memory: ten million calls on 200 switches took about 30 s and 3 GB.
 
 ## What's proved, and what's tested
 Proved, each for its own step of the replay:
@@ -66,8 +72,8 @@ Proved, each for its own step of the replay:
   rejected or repeated setup changes no count.
 - **Hangups.** A hangup is given to both of its call's levels. At each, it lowers the count by one if
   the call is up and changes no count otherwise, and that call is never up again.
-- **What became of a record** is what its two levels did with it. A replayer changes a level only
-  by such a setup or hangup.
+- **What became of a record** is what its two levels did with it. Nothing changes a level except
+  a replayer that's playing a record.
 - **The calls that never hung up** are just those that have a setup in the log and are up at their
   trunk. Each is picked once, with its earliest setup, and they're oldest first.
 
@@ -83,4 +89,5 @@ Only tested:
 - Parsing the CSV and its times, handing on each row as it was parsed, accepting valid ceilings, and
   starting each level with its own ceiling.
 - Adding up the rejections and what became of the records, and writing the report. Every row of the
-  built program's report on 250,000 calls is compared with a simple model's.
+  built program's report on 250,000 calls is compared with a simple model's. Names that differ only
+  in spaces or invisible characters look different in it.
