@@ -1,8 +1,6 @@
 # Notes
 
 ## Open questions
-SPEC.md doesn't settle these. Each has the answer that the program gives today.
-
 - **Who gets the last place, when setups on different switches have the same time?** They race, and
   the switches take turns, one setup each. That favors a quiet switch over a busy one, and the same
   switch can win every time. **So with times in whole seconds, a trunk's rejections can be far off.**
@@ -11,21 +9,6 @@ SPEC.md doesn't settle these. Each has the answer that the program gives today.
   with whole seconds. The account's total moved by 1%. The alternative is to draw an order for the
   setups that tie. That gave 3,804, but setups would then never race, so the replay would be
   concurrent only in name.
-- **Is a call's id unique for the whole day, across all switches?** It's assumed to be, so a hangup
-  may come from any switch. A second setup with the same id is ignored as a repeat, even after the
-  first call has hung up, and if it names another trunk, the log is refused. **So if ids are reused,
-  load and rejections are too low,** and the only signs are the counts of repeats and duplicates. A
-  hangup also releases the call with its id even if it names another account. The alternatives are to
-  start a new call at a setup that follows a hangup, to tell calls apart by switch and id, or to
-  refuse such a log.
-- **What does a hangup that comes before its setup do?** It's remembered. The setup is judged like
-  any other, and if it's admitted, the call counts toward the peak and is released in the same step.
-  Dropping the hangup instead would hold a place for the rest of the day. It's remembered even if it's
-  hours early and the call has a later hangup too, which is then a duplicate. The alternative for that
-  call is to hold its place until the later one.
-- **Is a rejected call with no hangup one that "never hung up"?** No. Only admitted calls are listed,
-  since the others were never up. So the list changes with the ceilings, and doesn't show every
-  hangup that the log lacks.
 
 ## Rules that must always hold
 1. No trunk and no account ever has more calls up than its ceiling.
@@ -43,7 +26,13 @@ SPEC.md doesn't settle these. Each has the answer that the program gives today.
 - A switch plays its own setups that tie in the log's order.
 - Times are read to the microsecond, and anything finer is dropped. A leap second is read as the
   second after it.
-- A hangup's account and trunk are ignored, since its setup gives them.
+- A call's id is unique for the whole day, across all switches. A second setup with the same id is a
+  repeat, even after the call has hung up, and if it names another trunk, the log is refused.
+- A hangup is matched by its id alone. It may come from any switch, and its account and trunk are
+  ignored, since its setup gives them.
+- A hangup that comes before its setup is remembered, however early it is, and any later one is a
+  duplicate. The setup is judged like any other, and if it's admitted, the call counts toward the peak
+  and is released in the same step.
 - A hangup with no setup in the log, as for a call from the day before, is only counted.
 - Each hangup is counted once, as the first of these that fits: it has no setup in the log, it's a
   duplicate, it's at or before its setup, its call was rejected, or it released its call.
@@ -57,5 +46,6 @@ SPEC.md doesn't settle these. Each has the answer that the program gives today.
   whose account has no ceiling, two ceilings for one trunk or account, a file with no ceilings, a
   header that lacks or repeats a column that's used, and text that isn't UTF-8, even in an extra column.
 - Accounts and trunks are reported in order of name, and calls that never hung up oldest first.
+- Only admitted calls are listed as never having hung up, so the list changes with the ceilings.
 - A call that never hung up is listed with the switch and time of its earliest setup. Setups with the
   same time are taken in the log's order for this.
