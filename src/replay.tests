@@ -1,3 +1,4 @@
+import cores
 import sim
 import system { FakeDisk }
 import ./helpers { ceilings_of, day_of }
@@ -124,13 +125,33 @@ fn ending_of(level: Level, day: Day) -> Ending {
   Ending { load: level.load, peak: level.peak, verdicts }
 }
 
-fn check_replay(limits: [Small], log: [Entry]) {
+// Plays the setups of each instant at once, and the hangups too. Each switch gets a core, so that a
+// simulation can change switches between any two operations.
+fn race_ties(day: Day) -> Tally {
+  var tally = Tally()
+  for tied in day.records.chunks_by(record => (record.time, record.event)) {
+    scripts = tied.group_by(record => record.switch).values()
+    for outcomes in cores.map(scripts, script => script.map(record => play(day, record))) {
+      for outcome in outcomes { tally.increment(outcome) }
+    }
+  }
+
+  tally
+}
+
+type Ties = replayed | raced
+
+fn check_replay(limits: [Small], log: [Entry], ties: Ties) {
   limit_rows = List.filled_by(5, at => "{level_names[at]},{limits[at]}")
   log_rows = log.map(entry => entry.row())
   day = day_of(ceilings_of(limit_rows), log_rows)
   with Levels = limits.map(limit => LockedLevel.new(Level.new(limit))) {
-    tally =
-      always(() => counts_are_right(day, limits), () => { simulate(only: [], () => play_day(day)) })
+    tally = always(
+      () => counts_are_right(day, limits),
+      () => {
+        simulate(only: [], () => if ties == :raced { race_ties(day) } else { play_day(day) })
+      },
+    )
 
     endings = snapshots().map(level => ending_of(level, day))
     expect orders(log, Call.all).any(order => model(limits, log, order) == endings)
@@ -157,7 +178,14 @@ test "any day matches the model, in some order of the setups that tie" (
   limits: [Small; 5],
   log: Entries,
 ) {
-  check_replay(limits, log)
+  check_replay(limits, log, :replayed)
+}
+
+test "if its ties race, any day matches the model in some order of them" (
+  limits: [Small; 5],
+  log: Entries,
+) {
+  check_replay(limits, log, :raced)
 }
 
 test "switches that race in a busy day match the model" {
@@ -175,6 +203,7 @@ test "switches that race in a busy day match the model" {
       Entry { second: 3, switch: 2, is_setup: false, call: :b },
       Entry { second: 3, switch: 1, is_setup: true, call: :e },
     ],
+    each(Ties.all),
   )
 }
 
