@@ -264,6 +264,119 @@ test "calls that never hung up are listed oldest first, each with its first setu
   })
 }
 
+// By their SHA-256 digests, the ids in the next tests go c4, c6, c3, c8, c9, c2, c5, c1, c7.
+test "tied setups get places by their ids' digests, on one switch or two" with scenarios {
+  with_tool(() => {
+    ceilings: List<Text> = ["acme,,2", "acme,busy,9", "acme,quiet,9"]
+    busy = ["c3", "c6", "c4"].map(call => "2027-01-06T09:00:00Z,lon,setup,{call},acme,busy")
+    on_two = busy + ["2027-01-06T09:00:00Z,man,setup,c7,acme,quiet"]
+    on_one = ["2027-01-06T09:00:00Z,lon,setup,c7,acme,quiet"] + busy
+    expect report_on(ceilings, each(on_two, on_one))[1..9] == [
+      "acme (all) 2 2 2 2 0 2 0 2",
+      "acme busy 9 2 2 1 0 1 0 2",
+      "acme quiet 9 0 0 1 0 1 0 0",
+      "",
+      "Calls that never hung up: 2",
+      "call account trunk switch set up at",
+      "c4 acme busy lon 2027-01-06T09:00:00.000Z",
+      "c6 acme busy lon 2027-01-06T09:00:00.000Z",
+    ]
+  })
+}
+
+test "in a tie, a hangup frees its place first, and a rejected setup takes none" with scenarios {
+  with_tool(() => {
+    report = report_on(
+      ["acme,,2", "acme,east,1", "acme,west,2"],
+      [
+        "2027-01-06T08:59:00Z,lon,setup,c1,acme,east",
+        "2027-01-06T09:00:00Z,man,setup,c2,acme,west",
+        "2027-01-06T09:00:00Z,man,setup,c3,acme,west",
+        "2027-01-06T09:00:00Z,lon,setup,c6,acme,east",
+        "2027-01-06T09:00:00Z,lon,setup,c4,acme,east",
+        "2027-01-06T09:00:00Z,gla,hangup,c1,,",
+      ],
+    )
+    expect report[1..9] == [
+      "acme (all) 2 2 3 2 1 1 0 2",
+      "acme east 1 1 2 1 1 0 0 1",
+      "acme west 2 1 1 1 0 1 0 1",
+      "",
+      "Calls that never hung up: 2",
+      "call account trunk switch set up at",
+      "c4 acme east lon 2027-01-06T09:00:00.000Z",
+      "c3 acme west man 2027-01-06T09:00:00.000Z",
+    ]
+  })
+}
+
+test "a setup that's a microsecond earlier goes first, whatever its digest" with scenarios {
+  with_tool(() => {
+    report = report_on(
+      ["acme,,2", "acme,east,2", "acme,west,2"],
+      [
+        "2027-01-06T09:00:00.000001Z,lon,setup,c2,acme,east",
+        "2027-01-06T10:00:00.000001+01:00,man,setup,c9,acme,west",
+        "2027-01-06T09:00:00Z,lon,setup,c7,acme,east",
+        "2027-01-06T09:01:00Z,lon,hangup,c7,,",
+        "2027-01-06T09:01:00Z,lon,hangup,c2,,",
+        "2027-01-06T09:01:00Z,man,hangup,c9,,",
+      ],
+    )
+    expect report[1..4]
+      == ["acme (all) 2 2 2 1 0 1 0 0", "acme east 2 1 1 1 0 1 0 0", "acme west 2 1 1 0 0 0 0 0"]
+  })
+}
+
+test "in a tie, a call that has hung up holds no place, and a repeat takes none" with scenarios {
+  with_tool(() => {
+    report = report_on(
+      ["acme,,1", "acme,east,1", "acme,west,1"],
+      [
+        "2027-01-06T09:00:00Z,man,setup,c6,acme,west",
+        "2027-01-06T09:00:00Z,lon,setup,c8,acme,east",
+        "2027-01-06T09:00:00Z,gla,setup,c6,acme,west",
+        "2027-01-06T09:00:00Z,lon,setup,c4,acme,east",
+        "2027-01-06T09:00:00Z,lon,hangup,c4,,",
+        "2027-01-06T09:00:00Z,man,hangup,c4,,",
+      ],
+    )
+    expect report[1..8] == [
+      "acme (all) 1 1 2 1 0 1 0 1",
+      "acme east 1 1 1 1 0 1 0 0",
+      "acme west 1 1 1 0 0 0 0 1",
+      "",
+      "Calls that never hung up: 1",
+      "call account trunk switch set up at",
+      "c6 acme west man 2027-01-06T09:00:00.000Z",
+    ]
+    expect report.has("setups that were repeats 1")
+  })
+}
+
+test "tied calls that never hung up are listed by digest, across accounts" with scenarios {
+  with_tool(() => {
+    report = report_on(
+      ["acme,,5", "acme,east,5", "bolt,,5", "bolt,main,5"],
+      [
+        "2027-01-06T09:00:01Z,lon,setup,c4,acme,east",
+        "2027-01-06T09:00:00Z,lon,setup,c1,acme,east",
+        "2027-01-06T09:00:00Z,lon,setup,c2,acme,east",
+        "2027-01-06T09:00:00Z,man,setup,c5,bolt,main",
+        "2027-01-06T09:00:00Z,man,setup,c3,bolt,main",
+      ],
+    )
+    expect report[8..14] == [
+      "c3 bolt main man 2027-01-06T09:00:00.000Z",
+      "c2 acme east lon 2027-01-06T09:00:00.000Z",
+      "c5 bolt main man 2027-01-06T09:00:00.000Z",
+      "c1 acme east lon 2027-01-06T09:00:00.000Z",
+      "c4 acme east lon 2027-01-06T09:00:01.000Z",
+      "",
+    ]
+  })
+}
+
 test "a day with no calls has none that never hung up" with scenarios {
   with_tool(() => {
     result = run_command("ceilings", input: log_header)
