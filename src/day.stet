@@ -1,6 +1,7 @@
 // A day's log of call setups and hangups.
 import csv
 import io
+import sha256
 import ./admission { Route }
 import ./ceilings { Ceilings, Name, leads_to, trunk_title }
 import ./level { CallId }
@@ -51,9 +52,20 @@ pub type Day {
       and (record.event == :hangup or @routes.value_at(record.call) is not none)
   }
 
+// True if `first` has to be played before `second`. Setups at the same instant go by the digests of
+// their calls' ids, which favors no switch, trunk or row.
+pub spec fn Day.goes_before(self, first: Record, second: Record) -> Bool {
+  if first.turn() != second.turn() { return first.turn() < second.turn() }
+  first.event == :setup and @digest(first.call) < @digest(second.call)
+}
+
+spec fn Day.digest(self, call: CallId) -> List<u8> {
+  if 0 <= call < @routes.size { sha256.sha256_of(@call_name(call).bytes) } else { [] }
+}
+
 pub spec fn Day.is_in_order(self) -> Bool {
   every later in 0..@records.size {
-    every earlier in 0..later { @records[earlier].turn() <= @records[later].turn() }
+    every earlier in 0..later { not @goes_before(@records[later], @records[earlier]) }
   }
 }
 

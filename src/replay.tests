@@ -1,4 +1,6 @@
+import codec
 import cores
+import sha256
 import sim
 import system { FakeDisk }
 import ./helpers { ceilings_of, day_of }
@@ -74,6 +76,13 @@ fn orders(log: [Entry], calls: [Call]) -> List<List<Call>> {
   calls.filter(call => first_time(log, call, true) == earliest).flat_map(first => {
     orders(log, calls.filter(call => call != first)).map(rest => [first] + rest)
   })
+}
+
+// Returns the calls that have setups, by time and then by the hex form of their ids' digests.
+fn fair_order(log: [Entry]) -> List<Call> {
+  Call.all
+    .filter(call => first_time(log, call, true) is not none)
+    .sorted_by(call => (first_time(log, call, true) else 0, codec.hex(sha256.sha256(call.name))))
 }
 
 // Works out what became of one call's records, from their times and its verdict.
@@ -154,7 +163,8 @@ fn check_replay(limits: [Small], log: [Entry], ties: Ties) {
     )
 
     endings = snapshots().map(level => ending_of(level, day))
-    expect orders(log, Call.all).any(order => model(limits, log, order) == endings)
+    allowed = if ties == :raced { orders(log, Call.all) } else { [fair_order(log)] }
+    expect allowed.any(order => model(limits, log, order) == endings)
 
     // Each record has one outcome, and each admitted call is released once or is still up.
     expect tally.values().sum() == log.size
@@ -174,7 +184,7 @@ fn check_replay(limits: [Small], log: [Entry], ties: Ties) {
   }
 }
 
-test "any day matches the model, in some order of the setups that tie" (
+test "any day matches the model, which ignores switches and the order of rows" (
   limits: [Small; 5],
   log: Entries,
 ) {

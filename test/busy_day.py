@@ -1,5 +1,6 @@
 #!/usr/bin/env python3
 """Runs large days through the built program, $PROGRAM. It runs in an empty folder."""
+import hashlib
 import os
 import random
 import subprocess
@@ -41,14 +42,23 @@ def replay(ceilings, records):
     )
 
 
+def turn(record):
+    """In a tie, "hangup" sorts before "setup", and then the digests of the ids decide."""
+    ms, event, _, call, _ = record
+    return ms, event, hashlib.sha256(call.encode()).hexdigest()
+
+
+def in_whole_seconds(records):
+    return [(ms - ms % 1000, *rest) for ms, *rest in records]
+
+
 def plain_replay(ceilings, records):
     """Works out the same answer one record at a time."""
     load, peak, verdicts, counts = Counter(), Counter(), Counter(), Counter()
     seen, hung_up, up, rows = set(), set(), {}, {}
     has_setup = {call for _, event, _, call, _ in records if event == "setup"}
 
-    # In a tie, "hangup" sorts before "setup", and otherwise the log's order is kept.
-    for ms, event, switch, call, trunk in sorted(records, key=lambda record: record[:2]):
+    for ms, event, switch, call, trunk in sorted(records, key=turn):
         if event == "hangup":
             if call not in has_setup:
                 counts["hangups with no setup in the log"] += 1
@@ -92,7 +102,7 @@ def plain_replay(ceilings, records):
 
 
 def busy_day():
-    """No two calls start at the same time, so there's only one right report."""
+    """No two calls start at the same time, until the times are cut to whole seconds."""
     rng = random.Random(1)
     trunks = [(f"a{account}", f"t{trunk}") for account in range(20) for trunk in range(4)]
     ceilings = {trunk: rng.randrange(15) for trunk in trunks}
@@ -110,10 +120,11 @@ def busy_day():
         records.append((rng.randrange(360_000), "hangup", rng.randrange(300), call, ("", "")))
     rng.shuffle(records)
 
-    report, expected = replay(ceilings, records), plain_replay(ceilings, records)
-    assert report.levels == expected.levels
-    assert report.still_up == expected.still_up and len(expected.still_up) > 20
-    assert report.counts == expected.counts, (report.counts, expected.counts)
+    for log in records, in_whole_seconds(records):
+        report, expected = replay(ceilings, log), plain_replay(ceilings, log)
+        assert report.levels == expected.levels
+        assert report.still_up == expected.still_up and len(expected.still_up) > 20
+        assert report.counts == expected.counts, (report.counts, expected.counts)
 
 
 def stampede():
@@ -140,6 +151,29 @@ def fair_race():
     assert [numbers[-1] for _, numbers in levels] == [30, 10, 10, 10], levels
 
 
+def quiet_trunk():
+    """Whole seconds leave each trunk about its share of the rejections, however it's logged."""
+    rng = random.Random(2)
+    ceilings = {("a", ""): 1_600, ("a", "busy"): 9_999, ("a", "quiet"): 9_999}
+    records = []
+    for number in range(144_000):
+        switch, trunk = rng.choices([(0, "busy"), (1, "quiet")], [9, 1])[0]
+        start = rng.randrange(4 * 3_600_000)
+        records.append((start, "setup", switch, f"c{number}", ("a", trunk)))
+        end = start + rng.randrange(120_000, 240_000)
+        records.append((end, "hangup", switch, f"c{number}", ("", "")))
+    records.sort()
+
+    exact, coarse = (replay(ceilings, log).levels for log in (records, in_whole_seconds(records)))
+    for (at, (_, _, _, expected, *_)), (_, (_, _, _, rejected, *_)) in zip(exact, coarse):
+        assert abs(rejected - expected) < expected / 10, (at, rejected, expected)
+
+    moved = [(ms, event, rng.randrange(7), *rest) for ms, event, _, *rest in records]
+    rng.shuffle(moved)
+    assert replay(ceilings, in_whole_seconds(moved)).levels == coarse
+
+
 busy_day()
+quiet_trunk()
 stampede()
 fair_race()
