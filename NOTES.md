@@ -1,31 +1,23 @@
 # Notes
 
 ## Open questions
-- **Who gets the last place, when setups on different switches have the same time?** They race, and
-  the switches take turns, one setup each. That favors a quiet switch over a busy one, and the same
-  switch can win every time. **So with times in whole seconds, a trunk's rejections can be far off.**
-  On a generated day with 9 calls a second on one switch and 1 on another, each with its own trunk in
-  one account, the quiet trunk had 3,844 rejections with exact times, 3,838 with milliseconds and 160
-  with whole seconds. The account's total moved by 1%. The alternative is to draw an order for the
-  setups that tie. That gave 3,804, but setups would then never race, so the replay would be
-  concurrent only in name.
+None.
 
 ## Rules that must always hold
 1. No trunk and no account ever has more calls up than its ceiling.
 2. An admitted call counts against its trunk and its account together. A rejected one counts against
    neither.
-3. A setup is rejected only if its trunk or its account is full at that time of the day, however the
-   day is split among switches.
+3. A setup is rejected only if its trunk or its account is full when its turn comes.
 4. A call is released exactly once, however many hangups it has and however early they come. A
    hangup for a call that was never admitted releases nothing.
 5. At the end, each count equals the number of calls still up, and the report lists just those calls.
+6. The same records and ceilings give the same peaks, admissions, rejections and calls still up,
+   whatever the order of the rows, and whichever switch each record came from.
 
 ## Other rules
-- At the same instant, hangups go before setups, so a freed place can be taken at once. A call whose
-  hangup has its setup's time counts as having hung up early.
-- A switch plays its own setups that tie in the log's order.
-- Times are read to the microsecond, and anything finer is dropped. A leap second is read as the
-  second after it.
+- A call whose hangup has its setup's time counts as having hung up early.
+- Times are read to the microsecond, and anything finer is dropped, so times within one microsecond
+  are the same instant. A leap second is read as the second after it.
 - A call's id is unique for the whole day, across all switches. A second setup with the same id is a
   repeat, even after the call has hung up, and if it names another trunk, the log is refused.
 - A hangup is matched by its id alone. It may come from any switch, and its account and trunk are
@@ -45,7 +37,8 @@
 - These are refused, with no report: a malformed row, a setup on a trunk with no ceiling, a trunk
   whose account has no ceiling, two ceilings for one trunk or account, a file with no ceilings, a
   header that lacks or repeats a column that's used, and text that isn't UTF-8, even in an extra column.
-- Accounts and trunks are reported in order of name, and calls that never hung up oldest first.
+- Accounts and trunks are reported in order of name, and calls that never hung up oldest first. Those
+  with the same time are in the order of their ids' digests, whatever their accounts.
 - Only admitted calls are listed as never having hung up, so the list changes with the ceilings.
-- A call that never hung up is listed with the switch and time of its earliest setup. Setups with the
-  same time are taken in the log's order for this.
+- A call that never hung up is listed with the switch and time of its earliest setup. If it has
+  several at that instant, the first in the log gives the switch.

@@ -41,15 +41,21 @@ The log has a row for each setup and hangup, with an RFC 3339 time:
     2027-01-06T09:00:00Z,lon,setup,c1,acme,east
     2027-01-06T09:10:00Z,lon,hangup,c1,,
 
-Hangups may be duplicated, or come before their setups. Two things in a log can skew the report, and
-[NOTES.md](NOTES.md) has the details:
-- **Coarse times.** When setups have the same time, their switches take turns, which favors the quiet
-  ones, and the order of the rows can decide who wins. With whole seconds, a busy account's rejections
-  can fall on the wrong trunks, so use milliseconds or finer.
-- **Reused ids.** Each call needs an id of its own for the whole day. A later call with the same id is
-  taken for a repeat, and adds no load.
+Hangups may be duplicated, or come before their setups. [NOTES.md](NOTES.md) has the details.
+
+**Reused ids skew the report.** Each call needs an id of its own for the whole day, across all
+switches. A later call with the same id is taken for a repeat, and adds no load.
 
 The whole day is held in memory: ten million calls on 200 switches took about 30 s and 3 GB.
+
+## Records with the same time
+An earlier time goes first, even by a microsecond. At the same instant, hangups go before setups, so a
+freed place can be taken at once. The setups are then judged one at a time, in the order of the SHA-256
+digests of their call ids, lowest first. The digest is of the id's UTF-8 bytes alone, as from
+`printf c4 | sha256sum`, so c4 (0012a3fa…) goes before c6 (6db53c9d…).
+
+That favors no switch, trunk or row. **On coarse times, such as whole seconds, it's fair over many
+calls, but it can't tell which particular call was really turned away.**
 
 ## What's proved, and what's tested
 Proved, each for its own step of the replay:
@@ -59,12 +65,13 @@ Proved, each for its own step of the replay:
   event, call id and switch, and a setup ties its call to the trunk that it names. A well-formed row is
   refused exactly when it's a setup whose trunk has no ceiling, or whose call has another trunk.
 - **Sorting.** The records are sorted by time, with hangups before setups at the same instant, and
-  none is lost, repeated or changed.
+  those setups by their ids' digests. None is lost, repeated or changed.
 - **Splitting.** Each switch gets just its own records, in order. Each record is set to wait for as
-  many records as come before it in the day, not counting those that tie with it.
+  many records as come before it in the day, except that hangups at one instant don't wait for each
+  other.
 - **The day's order.** A replayer plays each of its records once, only after the shared count of played
   records has reached that number, and adds to the count only afterward. In any order that keeps to
-  those waits, no record is played before an earlier one.
+  those waits, no record is played ahead of one that goes before it by time, event or digest.
 - **Counts.** Each trunk's and account's count equals the number of calls that it has up. No count or
   peak is above its ceiling, which rests on a check for room that's made on every admission.
 - **Setups.** A verdict is "admitted" exactly when the trunk and the account both said that they had
@@ -81,13 +88,18 @@ Checked at run time: a call's trunk and account agree on what each of its record
 
 Only tested:
 - How the replayers fit together, since the proofs follow one at a time. That covers giving each switch
-  its replayer, sharing one count of played records, waking each replayer so that the replay ends, and
-  taking turns in a tie. So the whole of "rejected only if full at that time of the day" is tested, by
-  comparing generated days with a simple model.
+  its replayer, sharing one count of played records, and waking each replayer so that the replay ends.
+  So the whole of "rejected only if full when its turn comes" is tested, by comparing generated days
+  with a simple model. So is getting the same results whatever the order of the rows and their switches.
+- Fairness on coarse times. On a generated day with a busy trunk and a quiet one, cutting the times to
+  whole seconds moves each trunk's rejections by less than a tenth.
 - No replayer sees or acts on a call that's counted at just one level, and concurrent setups and
   hangups match some sequential order. Simulations check both ceilings and both counts at every step.
+  They also race setups that tie, which the replay itself never does.
 - Parsing the CSV and its times, handing on each row as it was parsed, accepting valid ceilings, and
   starting each level with its own ceiling.
 - Adding up the rejections and what became of the records, and writing the report. Every row of the
   built program's report on 250,000 calls is compared with a simple model's. Names that differ only
   in spaces or invisible characters look different in it.
+- The order of the calls that never hung up and have the same time, and which switch is listed for a
+  call that has several setups at one instant.

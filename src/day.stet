@@ -17,8 +17,8 @@ Row is csv.Csv
 
 pub data Record { time: Moment, switch: Size, event: Event, call: CallId }
 
-// Records are played in the order of their turns, and those that share a turn may go in any order.
-pub fn Record.turn(self) -> Int {
+// Each instant has two slots, one for its hangups and then one for its setups.
+pub fn Record.slot(self) -> Int {
   (@time - Moment.epoch()).micros() * 2 + if @event == :hangup { 0 } else { 1 }
 }
 
@@ -26,14 +26,14 @@ pub fn Record.turn(self) -> Int {
 // that's freed can be taken at once.
 claim every first: Record {
   every second: Record {
-    (first.turn() < second.turn())
+    (first.slot() < second.slot())
       == (first.time < second.time
         or (first.time == second.time and first.event == :hangup and second.event == :setup))
   }
 }
 
 pub type Day {
-  pub readonly records: List<Record> = [],  // These are in the order of their turns.
+  pub readonly records: List<Record> = [],  // These are in the order of play.
   pub readonly switches: Set<Text> = Set(),
 
   // A CallId is a position here. A call has no route if the log has only its hangups.
@@ -55,7 +55,7 @@ pub type Day {
 // True if `first` has to be played before `second`. Setups at the same instant go by the digests of
 // their calls' ids, which favors no switch, trunk or row.
 pub spec fn Day.goes_before(self, first: Record, second: Record) -> Bool {
-  if first.turn() != second.turn() { return first.turn() < second.turn() }
+  if first.slot() != second.slot() { return first.slot() < second.slot() }
   first.event == :setup and @digest(first.call) < @digest(second.call)
 }
 
@@ -83,8 +83,42 @@ pub fn read(take input: io.Reader, ceilings: Ceilings) -> Day {
 
   var day = Day {}
   rows.for_each<Row>(input, (row, line) => day.add(row, line, ceilings))
-  day.records.sort_by_int(record => record.turn())
+  day.sort()
   day
+}
+
+// The sorts are stable, so a call's setups at one instant stay in the log's order.
+fn Day.sort(edit self) {
+  claim @is_in_order()
+  claim @records.size == old @records.size
+
+  @records.sort_by_int(record => record.slot())
+
+  // Sorting a slot at a time means that only the ids that tie are hashed, and no digest is kept.
+  var start: Size = 0
+  while start < @records.size {
+    invariant start <= @records.size and @records.size == old @records.size
+    invariant every later in 0..@records.size {
+      every earlier in 0..later { @records[earlier].slot() <= @records[later].slot() }
+    }
+
+    invariant every later in start..@records.size {
+      every earlier in 0..start { @records[earlier].slot() < @records[later].slot() }
+    }
+
+    invariant every later in 0..start {
+      every earlier in 0..later { not @goes_before(@records[later], @records[earlier]) }
+    }
+
+    first = @records[start]
+    size = @records[start..].find_where(record => record.slot() != first.slot())
+      else (@records.size - start)
+    if first.event == :setup and size > 1 {
+      @records[start..start + size].sort_by(setup => sha256.sha256(@routes.key_at(setup.call)))
+    }
+
+    start += size
+  }
 }
 
 fn Day.add(edit self, row: Row, line: Int, ceilings: Ceilings) {

@@ -20,6 +20,23 @@ test "records are put in order of time, whatever their offsets, with hangups fir
   expect day.records.map(record => day.switch_name(record.switch)) == ["s1", "s2", "s2", "s1"]
 }
 
+test "tied setups go by the whole digest of their ids' exact UTF-8 bytes" {
+  ids: List<Str> = [
+    "07",        // 19b100ab7725
+    "\u{e9}",    // 4a99557e4033
+    "c1 ",       // 5e4510daa46c
+    "7",         // 7902699be42c
+    "\u{547c}",  // 7b4b0bb68acf
+    "C1",        // ab861dc170dc
+    "e\u{301}",  // bf12767b0f2a
+    "c1",        // d0f631ca1ddb
+    "c806821",   // e37e0f74cd5c
+    "c285129",   // e37e0f74cde6
+  ]
+  day = acme_day(ids.reversed().map(id => "2027-01-06T09:00:00Z,s1,setup,{id},acme,east"))
+  expect day.records.map(record => day.call_name(record.call)) == ids
+}
+
 test "times are read to the microsecond, and anything finer is dropped" {
   day = acme_day([
     "2027-01-06T09:00:00.000002Z,s1,hangup,third,,",

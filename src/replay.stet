@@ -48,10 +48,13 @@ pub fn run(day: Day, ceilings: Ceilings) -> Replay {
 // The record at `position` in the day can be played once `after` records have been.
 data Cue { position: Size, after: Size }
 
-// True if the cue waits for all the records that have earlier turns, and for no others.
+// True if a setup's cue waits for every record before it. A hangup's waits for just those in
+// earlier slots, since hangups at one instant don't compete.
 spec fn is_timely(records: [Record], cue: Cue) -> Bool {
-  cue.after <= cue.position < records.size and every other in 0..records.size {
-    (other < cue.after) == (records[other].turn() < records[cue.position].turn())
+  if not cue.after <= cue.position < records.size { return false }
+  if records[cue.position].event == :setup { return cue.after == cue.position }
+  every other in 0..records.size {
+    (other < cue.after) == (records[other].slot() < records[cue.position].slot())
   }
 }
 
@@ -70,7 +73,7 @@ fn split(day: Day) -> List<List<Cue>> {
     every cue in script { is_timely(day.records, cue) }
   }
 
-  var scripts = List.filled(day.switches.size, List<Cue>()), turn_start: Size = 0
+  var scripts = List.filled(day.switches.size, List<Cue>()), slot_start: Size = 0
   for position, record in day.records {
     invariant every switch, script in scripts {
       script.map(cue => Int(cue.position))
@@ -82,35 +85,40 @@ fn split(day: Day) -> List<List<Cue>> {
     }
 
     invariant if position == 0 {
-      turn_start == 0
+      slot_start == 0
     } else {
-      turn_start < position and day.records[turn_start].turn() == day.records[position - 1].turn()
+      slot_start < position and day.records[slot_start].slot() == day.records[position - 1].slot()
     }
 
-    invariant every other in 0..turn_start {
-      day.records[other].turn() < day.records[turn_start].turn()
+    invariant every other in 0..slot_start {
+      day.records[other].slot() < day.records[slot_start].slot()
     }
 
-    if record.turn() != day.records[turn_start].turn() { turn_start = position }
-    scripts[record.switch].push(Cue { position, after: turn_start })
+    if record.slot() != day.records[slot_start].slot() { slot_start = position }
+    after = if record.event == :setup { position } else { slot_start }
+    scripts[record.switch].push(Cue { position, after })
   }
 
   scripts
 }
 
 // However the day is split, and however the replayers interleave, no record is played before one
-// that has an earlier turn. `played` is the cues in the order that their records were played, so
+// that goes before it. `played` is the cues in the order that their records were played, so
 // each comes once, and only after as many others as it waits for.
-pub proof fn cues_keep_the_days_order(records: [Record], played: [Cue]) {
+pub proof fn cues_keep_the_days_order(day: Day, played: [Cue]) {
+  require day.is_in_order()
   require played.all_distinct(cue => Int(cue.position))
-  require every count, cue in played { is_timely(records, cue) and cue.after <= count }
+  require every count, cue in played { is_timely(day.records, cue) and cue.after <= count }
 
   claim every later in 0..played.size {
     every earlier in 0..later {
-      records[played[earlier].position].turn() <= records[played[later].position].turn()
+      not day.goes_before(
+        day.records[played[later].position],
+        day.records[played[earlier].position],
+      )
     }
   } by {
-    // If `later` had the earlier turn, there would be one too many records in the turns before.
+    // If `earlier` had waited for `later`, there would be one too many records before it.
     waited_for = played[earlier].after
     if played[later].position < waited_for {
       pigeonhole_in_range(
@@ -189,14 +197,7 @@ fn play_switch(day: Day, script: [Cue]) -> Tally {
 fn wait_for_turn(cue: Cue) {
   claim any Played.count() returned count { count >= cue.after }
 
-  // If the turn has already come, give way to the other switches. Otherwise the first one to wake
-  // would win every race with all of its setups, and the others' trunks would get the rejections.
-  has_turn = if Played.count() >= cue.after {
-    tasks.sleep(0s) is :woke
-  } else {
-    count_reached.derive(cue.after).wait_until(forever, () => Played.count() >= cue.after)
-  }
-
+  has_turn = count_reached.derive(cue.after).wait_until(forever, () => Played.count() >= cue.after)
   if not has_turn { panic("nothing cancels a replay") }
 }
 

@@ -223,12 +223,13 @@ test "switches whose setups tie share the last places" {
   expect run(day_of(proposal, log), proposal).levels.map(level => level.load) == [10, 5, 5]
 }
 
-test "switches whose setups tie take turns, whichever of them played the record before" {
+test "setups that tie go by digest, whichever switch played the record before" {
   (previous, places) = (each(0..4), each(1..7))
   proposal = ceilings_of(["acme,,{places}", "acme,t0,9", "acme,t1,9", "acme,t2,9"])
   var log = List.filled_by(9, n => "2027-01-06T09:00:00Z,s{n / 3},setup,{n},acme,t{n / 3}")
   log.push("2027-01-06T08:00:00Z,s{previous},hangup,yesterday,,")
   loads = run(day_of(proposal, log), proposal).levels.map(level => level.load)
+  by_digest = [8, 4, 3, 0, 1, 7, 2, 6, 5]
   expect loads[0] == places
-  expect loads[1..].sorted() == [places / 3, (places + 1) / 3, (places + 2) / 3]
+  expect loads[1..] == [0, 1, 2].map(trunk => by_digest[..places].count(n => n / 3 == trunk))
 }

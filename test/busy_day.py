@@ -42,10 +42,14 @@ def replay(ceilings, records):
     )
 
 
+def digest(call):
+    return hashlib.sha256(call.encode()).hexdigest()
+
+
 def turn(record):
     """In a tie, "hangup" sorts before "setup", and then the digests of the ids decide."""
     ms, event, _, call, _ = record
-    return ms, event, hashlib.sha256(call.encode()).hexdigest()
+    return ms, event, digest(call)
 
 
 def in_whole_seconds(records):
@@ -128,7 +132,7 @@ def busy_day():
 
 
 def stampede():
-    """Ten thousand switches race for the same places, and then all hang up the same call."""
+    """Ten thousand switches tie for the same places, and then race to hang up the same call."""
     ceilings = {("a", ""): 5_000, ("a", "t"): 10_000}
     records = [(0, "setup", 0, "first", ("a", "t"))]
     for switch in range(10_000):
@@ -137,18 +141,11 @@ def stampede():
     levels, still_up, counts = replay(ceilings, records)
     numbers = [5_000, 5_000, 5_001, 0, 5_001, 0, 4_999]
     assert levels == [(at, [ceiling, *numbers]) for at, ceiling in ceilings.items()]
-    assert len({call for call, *_ in still_up}) == len(still_up) == 4_999
+    winners = sorted((f"c{switch}" for switch in range(10_000)), key=digest)[:4_999]
+    assert [call for call, *_ in still_up] == winners
     assert all(row == [f"c{row[3][1:]}", "a", "t", row[3], timestamp(1)] for row in still_up)
     assert counts["hangups that released a call"] == 1
     assert counts["hangups that were duplicates"] == 9_999
-
-
-def fair_race():
-    """Switches whose setups tie take turns, so no trunk gets all of the rejections."""
-    ceilings = {("a", ""): 30, ("a", "t0"): 30, ("a", "t1"): 30, ("a", "t2"): 30}
-    records = [(0, "setup", n // 30, f"c{n}", ("a", f"t{n // 30}")) for n in range(90)]
-    levels = replay(ceilings, records).levels
-    assert [numbers[-1] for _, numbers in levels] == [30, 10, 10, 10], levels
 
 
 def quiet_trunk():
@@ -176,4 +173,3 @@ def quiet_trunk():
 busy_day()
 quiet_trunk()
 stampede()
-fair_race()
