@@ -391,6 +391,15 @@ test "a mistake in the log is refused, and nothing is reported" with scenarios {
   })
 }
 
+test "the refusal of a bad event names the events that are allowed" with scenarios {
+  event = each("BYE", "Setup", "hangup ", "")
+  problem = if event == "" { "is empty, but must be" } else { "must be" }
+  with_tool(() => {
+    expect run_command("ceilings", input: "{log_header}2027-01-06T09:00:00Z,lon,{event},c1,,\n")
+      == refusal("standard input:2: event: {problem} one of the allowed values (hangup, setup)")
+  })
+}
+
 test "a mistake in the ceilings is refused, with its line" with scenarios {
   header = "account,trunk,ceiling\n"
   with_tool(() => {
