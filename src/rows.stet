@@ -52,6 +52,7 @@ fn check_header<T: csv.Csv>(names: [Text], line: Int) {
 
 fn decode<T: csv.Csv + Owned>(reader: csv.LineReader) -> T {
   reader.decode<T>() catch e {
-    fail Invalid { line: reader.line, message: "{e.column}: {e.message}" }
+    hint = if e.hint.is_empty() { "" } else { " ({e.hint})" }
+    fail Invalid { line: reader.line, message: "{e.column}: {e.message}{hint}" }
   }
 }
