@@ -91,6 +91,7 @@ pub fn read(take input: io.Reader, ceilings: Ceilings) -> Day {
 fn Day.sort(edit self) {
   claim @is_in_order()
   claim @records.size == old @records.size
+  claim identical(self, Day { ..old self, records: @records })
 
   @records.sort_by_int(record => record.slot())
 
