@@ -8,11 +8,13 @@ None.
 2. An admitted call counts against its trunk and its account together. A rejected one counts against
    neither.
 3. A setup is rejected only if its trunk or its account is full when its turn comes.
-4. A call is released exactly once, however many hangups it has and however early they come. A
-   hangup for a call that was never admitted releases nothing.
+4. A call is released at most once, by a hangup or a clearing, at both levels together, however many
+   hangups it has and however early they come. Each admitted call ends released by its hangup, cleared
+   or still up. A call that was never admitted is never released or cleared.
 5. At the end, each count equals the number of calls still up, and the report lists just those calls.
-6. The same records and ceilings give the same peaks, admissions, rejections and calls still up,
-   whatever the order of the rows, and whichever switch each record came from.
+6. The same records, ceilings and settings give the same peaks, admissions, rejections, clearings and
+   calls still up, whatever the order of the rows, and whichever switch each record came from.
+7. No call stays up past its limit, and none is cleared before it.
 
 ## Other rules
 - A call whose hangup has its setup's time counts as having hung up early.
@@ -27,7 +29,17 @@ None.
   and is released in the same step.
 - A hangup with no setup in the log, as for a call from the day before, is only counted.
 - Each hangup is counted once, as the first of these that fits: it has no setup in the log, it's a
-  duplicate, it's at or before its setup, its call was rejected, or it released its call.
+  duplicate, it's at or before its setup, its call was rejected, its call had been cleared, or it
+  released its call.
+- For each of the settings `longest` and `lost`, a call takes its trunk's value, else its account's,
+  else the option's. `lost` applies only to a call that has no hangup anywhere in the log. A call's
+  limit is the shorter of those that apply, and runs from its earliest setup.
+- A call that's still up at its limit is cleared, and still counts as admitted. At one instant, hangups
+  go first, then clearings, then setups.
+- The day ends at the log's latest record, even one that's a repeat, a duplicate or a hangup with no
+  setup. A clearing that's due at that instant happens, and a call that's due later is still up.
+- A clearing isn't counted as a record. The report shows clearings if any option or cell gives a
+  setting, even one that applies to no call.
 - Names and ids are compared exactly, including case and spaces.
 - The report puts a name in quotes if it could be misread: it's `(all)`, starts with a quote, has a
   space at either end or two in a row, or has a character that can't be seen. Between quotes, there
@@ -36,9 +48,10 @@ None.
 - A ceiling is a whole number. One of 0 rejects every call, and a trunk's may be above its account's.
 - These are refused, with no report: a malformed row, a setup on a trunk with no ceiling, a trunk
   whose account has no ceiling, two ceilings for one trunk or account, a file with no ceilings, a
-  header that lacks or repeats a column that's used, and text that isn't UTF-8, even in an extra column.
-- Accounts and trunks are reported in order of name, and calls that never hung up oldest first. Those
-  with the same time are in the order of their ids' digests, whatever their accounts.
-- Only admitted calls are listed as never having hung up, so the list changes with the ceilings.
-- A call that never hung up is listed with the switch and time of its earliest setup. If it has
-  several at that instant, the first in the log gives the switch.
+  header that lacks a required column or repeats one that's used, text that isn't UTF-8, even in an
+  extra column, and a setting that isn't a whole number from 1 to 604800, even one that no call takes.
+- Accounts and trunks are reported in order of name, and calls that are still up or were cleared oldest
+  first. Those with the same time are in the order of their ids' digests, whatever their accounts.
+- Only admitted calls are listed, so the lists change with the ceilings.
+- A call is listed with the switch and time of its earliest setup. If it has several at that instant,
+  the first in the log gives the switch.
