@@ -34,6 +34,7 @@ None.
 - For each of the settings `longest` and `lost`, a call takes its trunk's value, else its account's,
   else the option's. `lost` applies only to a call that has no hangup anywhere in the log. A call's
   limit is the shorter of those that apply, and runs from its earliest setup.
+- Only an empty cell is blank, and it can't exempt a trunk from its account's setting or the option.
 - A call that's still up at its limit is cleared, and still counts as admitted. At one instant, hangups
   go first, then clearings, then setups.
 - The day ends at the log's latest record, even one that's a repeat, a duplicate or a hangup with no

@@ -1,19 +1,22 @@
-// The proposed ceilings.
+// The proposed ceilings, and the settings that go with them.
 import csv
 import io
 import ./admission { Route }
 import ./level { Ceiling }
 import ./names { quoted }
 import ./rows { Invalid }
+import ./time_limits { Seconds, Settings }
 
 pub type Name = Text where not it.is_empty(), "can't be blank"
 
 // A row of the file. The trunk is blank in an account's own row.
-pub data Limit { account: Name, trunk: Text, ceiling: Ceiling }
+pub data Limit { account: Name, trunk: Text, ceiling: Ceiling, longest: Seconds?, lost: Seconds? }
 
 Limit is csv.Csv
 
 fn Limit.names(self) -> (Str, Str) { (@account, @trunk) }
+
+fn Limit.settings(self) -> Settings { Settings { longest: @longest, lost: @lost } }
 
 fn Limit.title(self) -> Text {
   if @trunk.is_empty() { "account {quoted(@account)}" } else { trunk_title(@account, @trunk) }
@@ -27,6 +30,7 @@ pub type Ceilings {
   // These are sorted by name, so each account comes just before its trunks.
   pub readonly limits: List<Limit>,
   routes: Map<(Text, Text), Route>,
+  options: Settings,
 }
   claim not @limits.is_empty()
 
@@ -61,17 +65,29 @@ pub fn Ceilings.route(self, take account: Text, take trunk: Text) -> Route? {
   @routes.get((account, trunk))
 }
 
-pub fn read(take input: io.Reader) -> Ceilings {
+// True if an option or any cell gives a setting.
+pub fn Ceilings.has_settings(self) -> Bool {
+  not @options.is_blank() or @limits.any(limit => not limit.settings().is_blank())
+}
+
+// Returns how long a call on this route may stay up, if it has a limit.
+pub fn Ceilings.time_limit(self, route: Route, has_hangup: Bool) -> Seconds? {
+  trunk = @limits[route.trunk].settings()
+  account = @limits[route.account].settings()
+  time_limits.limit(trunk, account, @options, has_hangup)
+}
+
+pub fn read(take input: io.Reader, options: Settings) -> Ceilings {
   // There's one ceiling for each row that was read.
   claim if succeeds { result.limits.size == rows.decode<Limit>.calls.size }
 
   var found = List<(Limit, Int)>()
-  rows.for_each<Limit>(input, (limit, line) => found.push((limit, line)))
-  Ceilings.of(found)
+  rows.for_each<Limit>(input, ["longest", "lost"], (limit, line) => found.push((limit, line)))
+  Ceilings.of(found, options)
 }
 
 // Takes each row of the file with the number of its line.
-fn Ceilings.of(take found: List<(Limit, Int)>) -> Ceilings {
+fn Ceilings.of(take found: List<(Limit, Int)>, options: Settings) -> Ceilings {
   // No ceiling is lost or changed.
   claim if succeeds {
     is_permutation(result.limits, (old found).map(((limit, _)) => limit))
@@ -106,5 +122,5 @@ fn Ceilings.of(take found: List<(Limit, Int)>) -> Ceilings {
     }
   }
 
-  Ceilings { limits: found.map(((limit, _)) => limit), routes }
+  Ceilings { limits: found.map(((limit, _)) => limit), routes, options }
 }

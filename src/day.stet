@@ -82,7 +82,7 @@ pub fn read(take input: io.Reader, ceilings: Ceilings) -> Day {
   claim if succeeds { result.records.size == rows.decode<Row>.calls.size }
 
   var day = Day {}
-  rows.for_each<Row>(input, (row, line) => day.add(row, line, ceilings))
+  rows.for_each<Row>(input, [], (row, line) => day.add(row, line, ceilings))
   day.sort()
   day
 }

@@ -2,6 +2,7 @@
 import io
 import ./ceilings { Ceilings }
 import ./day { Day }
+import ./time_limits { Settings }
 
 fn reader_of(text: Str) -> io.Reader {
   io.save("input", text)
@@ -9,7 +10,7 @@ fn reader_of(text: Str) -> io.Reader {
 }
 
 pub fn ceilings_of(rows: [Text]) -> Ceilings {
-  ceilings.read(reader_of("account,trunk,ceiling\n{rows.join("\n")}"))
+  ceilings.read(reader_of("account,trunk,ceiling\n{rows.join("\n")}"), Settings {})
 }
 
 pub fn day_of(proposal: Ceilings, rows: [Text]) -> Day {

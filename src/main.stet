@@ -1,4 +1,4 @@
-// ceiling-replay CEILINGS [LOG]
+// ceiling-replay [--longest SECONDS] [--lost SECONDS] CEILINGS [LOG]
 import cli
 import io
 import system
@@ -7,14 +7,20 @@ import ./day
 import ./replay
 import ./report
 import ./rows
+import ./time_limits { Seconds, Settings }
 
 // Replays a day's calls against proposed ceilings, and reports how they would have been treated.
 data Options {
-  ceilings: cli.File,  // CSV with the columns account, trunk and ceiling
-  log: cli.File?,      // CSV with time, switch, event, call, account and trunk (default: stdin)
+  // CSV with the columns account, trunk and ceiling, and optionally longest and lost
+  ceilings: cli.File,
+  log: cli.File?,     // CSV with time, switch, event, call, account and trunk (default: stdin)
+  longest: Seconds?,  // the longest that a call may last, unless its trunk or account says
+  lost: Seconds?,     // how long a call with no hangup lasts, unless its trunk or account says
 }
 
-Options is cli.Cli { ceilings as "CEILINGS", log as "LOG" }
+Options is cli.Cli {
+  ceilings as "CEILINGS", log as "LOG", longest as "--longest SECONDS", lost as "--lost SECONDS"
+}
 
 data Failure { exit_code: u8, message: Text }
 
@@ -30,7 +36,8 @@ fn load<T>(file: cli.File?, read: fn(take io.Reader) -> T fails rows.Invalid | i
 }
 
 fn run(options: Options) {
-  proposal = load(options.ceilings, ceilings.read)
+  settings = Settings { longest: options.longest, lost: options.lost }
+  proposal = load(options.ceilings, input => ceilings.read(input, settings))
   log = load(options.log, input => day.read(input, proposal))
   text = report.text(proposal, log, replay.run(log, proposal))
   io.with_stdout(add => add(text)) catch e {

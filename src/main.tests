@@ -425,6 +425,41 @@ test "a ceiling is a whole number from 0 up" with scenarios {
   })
 }
 
+test "a setting's cell is blank, or a whole number from 1 to 604800" with scenarios {
+  setting = each("longest", "lost")
+  start = "account,trunk,ceiling,{setting}\nacme,,1,604800\nacme,east,1,"
+  with_tool(() => {
+    for cell in ["", "1"] { expect run_with_ceilings(start + cell).exit_code == 0 }
+    for cell in ["604801", "0", "-1"] {
+      expect run_with_ceilings(start + cell)
+        == refusal("ceilings:3: {setting}: must be 1 to 604800")
+    }
+
+    for cell in ["1.5", "3m", " "] {
+      expect run_with_ceilings(start + cell)
+        == refusal("ceilings:3: {setting}: must be a whole number")
+    }
+
+    expect run_with_ceilings("{setting},account,trunk,ceiling,{setting}\n,acme,,1,")
+      == refusal("ceilings:1: the header has more than one column {setting}")
+  })
+}
+
+test "a setting's option is a whole number from 1 to 604800" with scenarios {
+  option = each("--longest", "--lost")
+  with_tool(() => {
+    for value in ["1", "604800"] {
+      expect run_command("{option} {value} ceilings log").exit_code == 0
+    }
+
+    for value in ["0", "604801", "-1", "1.5", "3m"] {
+      result = run_command("{option} {value} ceilings log")
+      expect result.exit_code == 2 and result.stdout == ""
+      expect result.stderr.starts_with("ceiling-replay: {option} ")
+    }
+  })
+}
+
 test "a file that isn't the right CSV is refused" with scenarios {
   with_tool(() => {
     expect run_with_ceilings("") == refusal("ceilings:1: expected the header account,trunk,ceiling")

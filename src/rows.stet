@@ -6,8 +6,13 @@ import system
 
 pub data Invalid { line: Int, message: Text }
 
-// Passes each row to `handle`, with the number of the line that it starts on.
-pub fn for_each<T: csv.Csv + Owned>(take input: io.Reader, handle: fn(take T, Int) fails Invalid) {
+// Passes each row to `handle`, with the number of the line that it starts on. The header may
+// leave out the `optional` columns.
+pub fn for_each<T: csv.Csv + Owned>(
+  take input: io.Reader,
+  optional: [Str],
+  handle: fn(take T, Int) fails Invalid,
+) {
   // Extra columns may share a name. `check_header` refuses a repeat of one that's used.
   header_rules = csv.HeaderRules { duplicate_names: :first }
   var reader = csv.named_line_reader_with(csv.Options { header_rules })
@@ -18,10 +23,10 @@ pub fn for_each<T: csv.Csv + Owned>(take input: io.Reader, handle: fn(take T, In
   var lines = streams.LineReader.new(system.no_limit)
   while next_line(edit lines, edit input) {
     match reader.add_line(lines.line_with_ending()) {
-      :row => handle(decode<T>(reader), reader.line)
+      :row => handle(decode<T>(reader, optional), reader.line)
       :invalid(kind) => fail Invalid { line: reader.error_line(), message: "{kind.message()}" }
       :need_input => if not has_header and not reader.names.is_empty() {
-        check_header<T>(reader.names, reader.line)
+        check_header<T>(reader.names, optional, reader.line)
         has_header = true
       }
     }
@@ -32,7 +37,8 @@ pub fn for_each<T: csv.Csv + Owned>(take input: io.Reader, handle: fn(take T, In
   }
 
   if not has_header {
-    fail Invalid { line: 1, message: "expected the header {csv.column_names<T>().join(",")}" }
+    required = csv.column_names<T>().filter(column => not optional.has(column))
+    fail Invalid { line: 1, message: "expected the header {required.join(",")}" }
   }
 }
 
@@ -40,18 +46,21 @@ fn next_line(edit lines: streams.LineReader, edit input: io.Reader) -> Bool {
   lines.next(() => input.next()) catch streams.LineTooLong(_) { panic("lines have no limit") }
 }
 
-fn check_header<T: csv.Csv>(names: [Text], line: Int) {
+fn check_header<T: csv.Csv>(names: [Text], optional: [Str], line: Int) {
   for column in csv.column_names<T>() {
     match names.count(name => name == column) {
-      0 => fail Invalid { line, message: "the header has no column {column}" }
-      1 => {}
+      0 if not optional.has(column) => fail Invalid {
+        line,
+        message: "the header has no column {column}",
+      }
+      0 | 1 => {}
       else => fail Invalid { line, message: "the header has more than one column {column}" }
     }
   }
 }
 
-fn decode<T: csv.Csv + Owned>(reader: csv.LineReader) -> T {
-  reader.decode<T>() catch e {
+fn decode<T: csv.Csv + Owned>(reader: csv.LineReader, optional: [Str]) -> T {
+  reader.decode<T>(csv.RecordOptions { allow_missing: optional }) catch e {
     hint = if e.hint.is_empty() { "" } else { " ({e.hint})" }
     fail Invalid { line: reader.line, message: "{e.column}: {e.message}{hint}" }
   }
