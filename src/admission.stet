@@ -9,6 +9,7 @@ pub port Levels {
   is_full(at: Int) readonly -> Bool
   set_up(at: Int, call: CallId, verdict: Verdict) -> Bool
   hang_up(at: Int, call: CallId) -> HangupOutcome
+  clear(at: Int, call: CallId) -> Bool
   snapshot(at: Int) readonly -> Level
 }
 
@@ -25,7 +26,7 @@ pub LockedLevel is Levels {
   }
 
   fn set_up(edit self, _at: Int, call: CallId, verdict: Verdict) -> Bool {
-    claim Level.set_up.calls.size == 1 and Level.hang_up never called
+    claim Level.set_up.calls.size == 1 and Level.hang_up never called and Level.clear never called
     claim every Level.set_up(level, id, given) returned is_new {
       identical(level, @level) and id == call and given == verdict and is_new == result
     }
@@ -34,12 +35,21 @@ pub LockedLevel is Levels {
   }
 
   fn hang_up(edit self, _at: Int, call: CallId) -> HangupOutcome {
-    claim Level.hang_up.calls.size == 1 and Level.set_up never called
+    claim Level.hang_up.calls.size == 1 and Level.set_up never called and Level.clear never called
     claim every Level.hang_up(level, id) returned outcome {
       identical(level, @level) and id == call and outcome == result
     }
 
     @level.hang_up(call)
+  }
+
+  fn clear(edit self, _at: Int, call: CallId) -> Bool {
+    claim Level.clear.calls.size == 1 and Level.set_up never called and Level.hang_up never called
+    claim every Level.clear(level, id) returned was_up {
+      identical(level, @level) and id == call and was_up == result
+    }
+
+    @level.clear(call)
   }
 
   fn snapshot(self, _at: Int) -> Level {
@@ -80,7 +90,7 @@ pub fn set_up(call: CallId, route: Route) -> Verdict? {
   claim Levels.set_up.calls.map(each => each.args.at) == [Int(route.account), Int(route.trunk)]
   claim Levels.set_up.calls.all(each => each.args.call == call)
   claim Levels.set_up.calls[0].args.verdict == Levels.set_up.calls[1].args.verdict
-  claim Levels.hang_up never called
+  claim Levels.hang_up never called and Levels.clear never called
 
   atomic Levels[route.account, route.trunk] {
     verdict = judge(Levels.is_full(route.account), Levels.is_full(route.trunk))
@@ -95,7 +105,7 @@ pub fn hang_up(call: CallId, route: Route) -> HangupOutcome {
   // The account and the trunk each get this call's hangup once, and no other level does.
   claim Levels.hang_up.calls.map(each => each.args.at) == [Int(route.account), Int(route.trunk)]
   claim Levels.hang_up.calls.all(each => each.args.call == call)
-  claim Levels.set_up never called
+  claim Levels.set_up never called and Levels.clear never called
 
   // The result is what the hangup did at both levels.
   claim every Levels.hang_up(_, _) returned outcome { result == outcome }
@@ -104,5 +114,22 @@ pub fn hang_up(call: CallId, route: Route) -> HangupOutcome {
     outcome = Levels.hang_up(route.account, call)
     if Levels.hang_up(route.trunk, call) != outcome { panic("a call has only one route") }
     outcome
+  }
+}
+
+// Releases a call that has reached its limit. Returns false, and changes nothing, if it isn't up.
+pub fn clear(call: CallId, route: Route) -> Bool {
+  // The account and the trunk each get this call's clearing once, and no other level does.
+  claim Levels.clear.calls.map(each => each.args.at) == [Int(route.account), Int(route.trunk)]
+  claim Levels.clear.calls.all(each => each.args.call == call)
+  claim Levels.set_up never called and Levels.hang_up never called
+
+  // The call was cleared at both levels or at neither.
+  claim every Levels.clear(_, _) returned was_up { result == was_up }
+
+  atomic Levels[route.account, route.trunk] {
+    was_up = Levels.clear(route.account, call)
+    if Levels.clear(route.trunk, call) != was_up { panic("a call has only one route") }
+    was_up
   }
 }

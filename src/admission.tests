@@ -15,14 +15,15 @@ table Call | trunk: Size {
   d        | 2
 }
 
-type Step = set_up(Call) | hang_up(Call)
+type Step = set_up(Call) | hang_up(Call) | clear(Call)
 type Steps = List<Step> where it.size <= 5
-type Answer = setup(Verdict?) | hangup(HangupOutcome)
+type Answer = setup(Verdict?) | hangup(HangupOutcome) | clearing(Bool)
 
 fn play(step: Step) -> Answer {
   match step {
     :set_up(call) => :setup(set_up(Int(call), Route { account, trunk: call.trunk }))
     :hang_up(call) => :hangup(hang_up(Int(call), Route { account, trunk: call.trunk }))
+    :clear(call) => :clearing(clear(Int(call), Route { account, trunk: call.trunk }))
   }
 }
 
@@ -37,8 +38,13 @@ test "a setup that's rejected at either level leaves both counts unchanged" {
   expect play(:hang_up(:a)) == :hangup(:released) and loads() == [1, 0, 1]
 }
 
-// The rules in SPEC.md, one step at a time, with no counts.
-data Model { seen: Set<Call> = Set(), up: Set<Call> = Set(), hung_up: Set<Call> = Set() }
+// The rules in SPEC.md and NOTES.md, one step at a time, with no counts.
+data Model {
+  seen: Set<Call> = Set(),
+  up: Set<Call> = Set(),
+  hung_up: Set<Call> = Set(),
+  cleared: Set<Call> = Set(),
+}
 
 fn Model.play(edit self, step: Step) -> Answer {
   match step {
@@ -59,9 +65,16 @@ fn Model.play(edit self, step: Step) -> Answer {
       if @hung_up.has(call) { return :hangup(:duplicate) }
       @hung_up.add(call)
       if not @seen.has(call) { return :hangup(:early) }
+      if @cleared.has(call) { return :hangup(:cleared) }
       if not @up.has(call) { return :hangup(:rejected) }
       @up.swap_remove(call)
       :hangup(:released)
+    }
+    :clear(call) => {
+      if not @up.has(call) { return :clearing(false) }
+      @up.swap_remove(call)
+      @cleared.add(call)
+      :clearing(true)
     }
   }
 }
@@ -77,7 +90,11 @@ fn counts_are_right() -> Bool {
 }
 
 // Each caller gets a core, so that a simulation can switch callers between any two operations.
-fn check_race(callers: [List<Step>]) {
+// The steps in `before` are played first, alone.
+fn check_race(callers: [List<Step>], before: [Step] = []) {
+  var start = Model {}
+  for step in before { expect play(step) == start.play(step) }
+
   calls = concurrency_check.merge(always(counts_are_right, () => simulate(only: [], () => {
     cores.map(callers, steps => {
       steps.map(step => concurrency_check.call(step, concurrency_check.Timing {}, play))
@@ -85,7 +102,7 @@ fn check_race(callers: [List<Step>]) {
   })))
 
   expect calls.all(call => call.result is not none)
-  expect concurrency_check.find_violation(Model {}, calls, (model, call) => {
+  expect concurrency_check.find_violation(start, calls, (model, call) => {
     call.result == model.play(call.request)
   }) is none
 }
@@ -100,7 +117,20 @@ test "hangups that race with each other and with their setup release it once" {
   expect loads() == [1, 0, 1]
 }
 
-test "any concurrent setups and hangups match some sequential order" (
+test "a clearing that races its call's hangups releases it once" {
+  check_race([[:clear(:a)], [:hang_up(:a)], [:hang_up(:a)]], before: [:set_up(:a), :set_up(:c)])
+  expect loads() == [1, 0, 1]
+}
+
+test "a clearing that races its call's hangups and other calls' setups frees just one place" {
+  check_race([[:clear(:a)], [:hang_up(:a), :hang_up(:a)], [:set_up(:b)], [:set_up(:d)]], before: [
+    :set_up(:a),
+    :set_up(:c),
+  ])
+  expect loads() is [1, 0, 1] | [2, 1, 1] | [2, 0, 2]
+}
+
+test "any concurrent setups, hangups and clearings match some sequential order" (
   first: Steps,
   second: Steps,
   third: Steps,

@@ -10,15 +10,20 @@ pub type HangupOutcome =
   | released
   | early     // No setup has come yet.
   | rejected  // The call was rejected, so there's nothing to release.
+  | cleared   // The call was cleared, which released it.
   | duplicate
 
 // A call's setup and hangup may come in either order, and only the first of each counts.
-pub data CallState { verdict: Verdict? = none, has_hung_up: Bool = false }
+pub data CallState {
+  verdict: Verdict? = none,
+  has_hung_up: Bool = false,
+  was_cleared: Bool = false,
+} where not was_cleared or verdict == :admitted
 
 pub fn CallState.is_up(self) -> Bool {
-  claim result == (@verdict == :admitted and not @has_hung_up)
+  claim result == (@verdict == :admitted and not @has_hung_up and not @was_cleared)
 
-  @verdict is some(:admitted) and not @has_hung_up
+  @verdict is some(:admitted) and not @has_hung_up and not @was_cleared
 }
 
 pub type Level {
@@ -81,6 +86,7 @@ pub fn Level.hang_up(edit self, call: CallId) -> HangupOutcome {
   spec earlier = old @state(call)
   claim (result == :released) == earlier.is_up()
   claim (result == :duplicate) == earlier.has_hung_up
+  claim (result == :cleared) == (earlier.was_cleared and not earlier.has_hung_up)
   claim (result == :early) == (earlier == CallState {})
   claim @state(call) == CallState { ..earlier, has_hung_up: true }
   claim every other: CallId { other == call or @state(other) == (old self).state(other) }
@@ -92,6 +98,23 @@ pub fn Level.hang_up(edit self, call: CallId) -> HangupOutcome {
   state.has_hung_up = true
   verdict = state.verdict else return :early
   if verdict != :admitted { return :rejected }
+  if state.was_cleared { return :cleared }
   @load -= 1
   :released
+}
+
+// Releases a call that has reached its limit. Returns false, and changes nothing, if it isn't up.
+pub fn Level.clear(edit self, call: CallId) -> Bool {
+  spec earlier = old @state(call)
+  claim result == earlier.is_up()
+  claim @state(call) == if result { CallState { ..earlier, was_cleared: true } } else { earlier }
+  claim every other: CallId { other == call or @state(other) == (old self).state(other) }
+  claim @load == old @load - if result { 1 } else { 0 }
+  claim @ceiling == old @ceiling and @peak == old @peak
+
+  edit state = @calls.get(call) else return false
+  if not state.is_up() { return false }
+  state.was_cleared = true
+  @load -= 1
+  true
 }

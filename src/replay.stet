@@ -19,6 +19,7 @@ pub table Outcome      | label: Str {
   duplicate_hangup     | "hangups that were duplicates"
   hangup_of_rejected   | "hangups of a rejected call"
   hangup_without_setup | "hangups with no setup in the log"
+  hangup_of_cleared    | "hangups of a cleared call"
 }
 
 pub type Tally = Map<Outcome, Int>
@@ -218,6 +219,7 @@ fn play(day: Day, record: Record) -> Outcome {
   claim (result == :released) == admission.hang_up returned :released
   claim (result == :early_hangup) == admission.hang_up returned :early
   claim (result == :hangup_of_rejected) == admission.hang_up returned :rejected
+  claim (result == :hangup_of_cleared) == admission.hang_up returned :cleared
   claim (result == :duplicate_hangup) == admission.hang_up returned :duplicate
 
   route = day.route(record.call) else return :hangup_without_setup
@@ -230,6 +232,7 @@ fn play(day: Day, record: Record) -> Outcome {
       :released => :released
       :early => :early_hangup
       :rejected => :hangup_of_rejected
+      :cleared => :hangup_of_cleared
       :duplicate => :duplicate_hangup
     }
   }

@@ -11,10 +11,11 @@ import ./replay { Outcome, Replay, Tally }
 pub fn text(ceilings: Ceilings, day: Day, replay: Replay) -> Text {
   proved require day.is_in_order()
 
+  shows_clearing = ceilings.has_settings()
   [
     levels_section(ceilings.limits, replay.levels),
     still_up_section(ceilings.limits, day, replay.levels),
-    records_section(day, replay.tally),
+    records_section(day, replay.tally, shows_clearing),
   ].join("\n")
 }
 
@@ -130,8 +131,9 @@ fn still_up_section(limits: [Limit], day: Day, levels: [Level]) -> Text {
   if setups.is_empty() { heading } else { heading + unicode.format_table(rows, []) }
 }
 
-fn records_section(day: Day, tally: Tally) -> Text {
-  rows = Outcome.all.map(outcome => {
+fn records_section(day: Day, tally: Tally, shows_clearing: Bool) -> Text {
+  outcomes = Outcome.all.filter(outcome => shows_clearing or outcome != :hangup_of_cleared)
+  rows = outcomes.map(outcome => {
     row: List<Text> = [outcome.label, "{tally.get(outcome) else 0}"]
     row
   })
