@@ -1,34 +1,37 @@
-// A day's log of call setups and hangups.
+// A day's log of call setups and hangups, and the clearings that are due among them.
 import csv
 import io
 import sha256
 import ./admission { Route }
 import ./ceilings { Ceilings, Name, leads_to, trunk_title }
+import ./clearings
 import ./level { CallId }
 import ./names { quoted }
 import ./rows { Invalid }
 
-pub type Event = hangup | setup
+pub type Event = hangup | clearing | setup
+
+// A log can't have a clearing.
+type LoggedEvent = hangup | setup
 
 // A row of the file. A hangup's account and trunk aren't used, since its call's setup has them.
-data Row { time: Moment, switch: Name, event: Event, call: Name, account: Text, trunk: Text }
+data Row { time: Moment, switch: Name, event: LoggedEvent, call: Name, account: Text, trunk: Text }
 
 Row is csv.Csv
 
 pub data Record { time: Moment, switch: Size, event: Event, call: CallId }
 
-// Each instant has two slots, one for its hangups and then one for its setups.
-pub fn Record.slot(self) -> Int {
-  (@time - Moment.epoch()).micros() * 2 + if @event == :hangup { 0 } else { 1 }
-}
+// Each instant has three slots, for its hangups, its clearings and its setups.
+pub fn Record.slot(self) -> Int { (@time - Moment.epoch()).micros() * 3 + Int(@event) }
 
-// An earlier record goes first. At the same instant, hangups go before setups, so that a place
-// that's freed can be taken at once.
+// An earlier record goes first. At the same instant, hangups go first, so that one at its call's
+// limit releases it, and setups go last, so that a place that's freed can be taken at once.
 claim every first: Record {
   every second: Record {
     (first.slot() < second.slot())
       == (first.time < second.time
-        or (first.time == second.time and first.event == :hangup and second.event == :setup))
+        or (first.time == second.time
+          and (first.event, second.event) is (:hangup, :clearing | :setup) | (:clearing, :setup)))
   }
 }
 
@@ -39,13 +42,13 @@ pub type Day {
   // A CallId is a position here. A call has no route if the log has only its hangups.
   routes: Map<Text, Route?> = Map(),
 
-  // The records as they were added, one for each row.
-  as_logged: ProofOnly<List<Record>> = proof_only([]),
+  // The records as they were added: one for each row, and then the clearings.
+  as_added: ProofOnly<List<Record>> = proof_only([]),
 }
   // No record is lost, repeated or changed once it has been added.
-  claim is_permutation(@records, @as_logged)
+  claim is_permutation(@records, @as_added)
 
-  // Every record has a known switch and call, and every setup has a route.
+  // Every record has a known switch and call, and every setup and clearing has a route.
   claim every record in @records {
     record.switch < @switches.size
       and 0 <= record.call < @routes.size
@@ -75,16 +78,37 @@ pub fn Day.call_name(self, call: CallId) -> Str { @routes.key_at(call) }
 
 pub fn Day.switch_name(self, switch: Size) -> Str { @switches.key_at(switch) }
 
+// Returns each call's earliest record of this event. In a tie, that's the first in `records`.
+pub fn Day.earliest(self, event: Event) -> List<Record?> {
+  var found = List<Record?>.filled(@routes.size, none)
+  for record in @records {
+    if record.event != event { continue }
+    if found[record.call] is some(earlier) and earlier.time <= record.time { continue }
+    found[record.call] = record
+  }
+
+  found
+}
+
+pub fn Day.row_count(self) -> Int { @records.count(record => record.event != :clearing) }
+
 pub fn read(take input: io.Reader, ceilings: Ceilings) -> Day {
   claim if succeeds { result.is_in_order() }
 
   // There's one record for each row that was read.
-  claim if succeeds { result.records.size == rows.decode<Row>.calls.size }
+  claim if succeeds { result.row_count() == rows.decode<Row>.calls.size }
 
   var day = Day {}
   rows.for_each<Row>(input, [], (row, line) => day.add(row, line, ceilings))
+  day.add_clearings(ceilings)
   day.sort()
   day
+}
+
+fn Day.add_clearings(edit self, ceilings: Ceilings) {
+  due = clearings.schedule(self, ceilings)
+  @as_added = proof_only(@as_added + due)
+  @records.append(due)
 }
 
 // The sorts are stable, so a call's setups at one instant stay in the log's order.
@@ -128,7 +152,7 @@ fn Day.add(edit self, row: Row, line: Int, ceilings: Ceilings) {
     @records.last() is some(record)
       and @records == old @records + [record]
       and record.time == row.time
-      and record.event == row.event
+      and record.event == if row.event == :setup { Event.setup } else { Event.hangup }
       and @call_name(record.call) == row.call
       and @switch_name(record.switch) == row.switch
   }
@@ -173,7 +197,8 @@ fn Day.add(edit self, row: Row, line: Int, ceilings: Ceilings) {
 
   @switches.add(row.switch)
   switch = @switches.position(row.switch) else panic("the switch was just added")
-  record = Record { time: row.time, switch, event: row.event, call }
+  event: Event = if row.event == :setup { :setup } else { :hangup }
+  record = Record { time: row.time, switch, event, call }
   @records.push(record)
-  @as_logged = proof_only(@as_logged + [record])
+  @as_added = proof_only(@as_added + [record])
 }

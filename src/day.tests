@@ -85,6 +85,7 @@ test "a row needs a time, a switch, an event and a call" {
     "09:00,s1,hangup,a,,",
     "2027-01-06T09:00:00Z,,hangup,a,,",
     "2027-01-06T09:00:00Z,s1,ring,a,,",
+    "2027-01-06T09:00:00Z,s1,clearing,a,acme,east",
     "2027-01-06T09:00:00Z,s1,hangup,,,",
   )
   expect acme_day([row]) fails Invalid { line: 2, .. }

@@ -13,6 +13,11 @@ pub fn ceilings_of(rows: [Text]) -> Ceilings {
   ceilings.read(reader_of("account,trunk,ceiling\n{rows.join("\n")}"), Settings {})
 }
 
+// Each row ends with its cells for longest and lost.
+pub fn ceilings_with(options: Settings, rows: [Text]) -> Ceilings {
+  ceilings.read(reader_of("account,trunk,ceiling,longest,lost\n{rows.join("\n")}"), options)
+}
+
 pub fn day_of(proposal: Ceilings, rows: [Text]) -> Day {
   day.read(reader_of("time,switch,event,call,account,trunk\n{rows.join("\n")}"), proposal)
 }

@@ -9,7 +9,7 @@ import ./ceilings { Ceilings }
 import ./day { Day, Record }
 import ./level { Level }
 
-// What became of one record.
+// What became of one of the log's records.
 pub table Outcome      | label: Str {
   admitted             | "setups admitted"
   rejected             | "setups rejected"
@@ -33,10 +33,12 @@ pub fn run(day: Day, ceilings: Ceilings) -> Replay {
   // Nothing changes one of a call's levels without the other.
   claim never uses Levels.set_up except [admission.set_up]
   claim never uses Levels.hang_up except [admission.hang_up]
+  claim never uses Levels.clear except [admission.clear]
 
   // A call is admitted or released only when a replayer plays a record, in one replay of the day.
   claim never uses admission.set_up except [play]
   claim never uses admission.hang_up except [play]
+  claim never uses admission.clear except [play]
   claim never uses play except [play_day]
   claim play_day.calls.size <= 1
 
@@ -49,8 +51,8 @@ pub fn run(day: Day, ceilings: Ceilings) -> Replay {
 // The record at `position` in the day can be played once `after` records have been.
 data Cue { position: Size, after: Size }
 
-// True if a setup's cue waits for every record before it. A hangup's waits for just those in
-// earlier slots, since hangups at one instant don't compete.
+// True if a setup's cue waits for every record before it. Any other waits for just those in
+// earlier slots, since hangups at one instant don't compete, and nor do clearings.
 spec fn is_timely(records: [Record], cue: Cue) -> Bool {
   if not cue.after <= cue.position < records.size { return false }
   if records[cue.position].event == :setup { return cue.after == cue.position }
@@ -188,7 +190,7 @@ fn play_switch(day: Day, script: [Cue]) -> Tally {
   var tally = Tally()
   for cue in script {
     wait_for_turn(cue)
-    tally.increment(play(day, day.records[cue.position]))
+    if play(day, day.records[cue.position]) is some(outcome) { tally.increment(outcome) }
     Played.add_one()
   }
 
@@ -202,15 +204,19 @@ fn wait_for_turn(cue: Cue) {
   if not has_turn { panic("nothing cancels a replay") }
 }
 
-fn play(day: Day, record: Record) -> Outcome {
+// Returns none for a clearing, which isn't counted among the log's records.
+fn play(day: Day, record: Record) -> Outcome? {
   // The record is applied once, to its own call and route, unless its call has no route.
   spec is_routed = day.route(record.call) is not none
   claim admission.set_up.calls.size == if is_routed and record.event == :setup { 1 } else { 0 }
   claim admission.hang_up.calls.size == if is_routed and record.event == :hangup { 1 } else { 0 }
+  claim admission.clear.calls.size == if is_routed and record.event == :clearing { 1 } else { 0 }
   claim before admission.set_up(call, route) { call == record.call and day.route(call) == route }
   claim before admission.hang_up(call, route) { call == record.call and day.route(call) == route }
+  claim before admission.clear(call, route) { call == record.call and day.route(call) == route }
 
   // Its outcome is what the levels did with it.
+  claim (result is none) == (is_routed and record.event == :clearing)
   claim (result == :hangup_without_setup) == not is_routed
   claim (result == :admitted) == admission.set_up returned some(:admitted)
   claim (result == :rejected)
@@ -227,6 +233,10 @@ fn play(day: Day, record: Record) -> Outcome {
     :setup => {
       verdict = admission.set_up(record.call, route) else return :repeated_setup
       if verdict == :admitted { :admitted } else { :rejected }
+    }
+    :clearing => {
+      _ = admission.clear(record.call, route)
+      none
     }
     :hangup => match admission.hang_up(record.call, route) {
       :released => :released

@@ -3,8 +3,9 @@ import cores
 import sha256
 import sim
 import system { FakeDisk }
-import ./helpers { ceilings_of, day_of }
+import ./helpers { ceilings_of, ceilings_with, day_of }
 import ./level { Verdict }
+import ./time_limits { Settings }
 
 with Fs, Disk, FileInfo, FileControl = FakeDisk.new()
 
@@ -31,8 +32,18 @@ fn Entry.row(self) -> Text {
 
 fn Call.uses(self, at: Int) -> Bool { at == @account or at == @trunk }
 
+type Short = Int where 1 <= it <= 3
+data Cells { longest: Short? = none, lost: Short? = none }
+
+// The settings that are given as options, and in each row of the ceilings.
+data Given { options: Cells = Cells {}, rows: [Cells; 5] = [Cells {}; 5] }
+
+fn cell(seconds: Short?) -> Text {
+  if seconds is some(number) { "{number}" } else { "" }
+}
+
 // What a replay leaves at one level.
-data Ending { load: Int, peak: Int, verdicts: Map<Text, Verdict> }
+data Ending { load: Int, peak: Int, verdicts: Map<Text, Verdict>, cleared: Set<Text> }
 
 fn first_time(log: [Entry], call: Call, is_setup: Bool) -> Int? {
   log
@@ -41,13 +52,33 @@ fn first_time(log: [Entry], call: Call, is_setup: Bool) -> Int? {
     .min()
 }
 
-// The model has no counts or releases. An admitted call is up until the time of its first hangup.
-fn model(limits: [Small], log: [Entry], order: [Call]) -> List<Ending> {
-  var endings = List.filled(5, Ending { load: 0, peak: 0, verdicts: Map() })
+// Returns when a call is cleared if it's admitted, or none if it hangs up or the day ends first.
+fn clearing_time(given: Given, log: [Entry], call: Call) -> Int? {
+  start = try first_time(log, call, true)
+  hangup = first_time(log, call, false)
+  sources = [given.rows[call.trunk], given.rows[call.account], given.options]
+  longest = sources.filter_map(cells => cells.longest).first()
+  lost = sources.filter_map(cells => cells.lost).first()
+  for now in start..=(try log.map(entry => Int(entry.second)).max()) {
+    if hangup is some(time) and time <= now { return none }
+    if longest is some(seconds) and now - start == seconds { return now }
+    if hangup is none and lost is some(seconds) and now - start == seconds { return now }
+  }
+
+  none
+}
+
+fn end_time(given: Given, log: [Entry], call: Call) -> Int? {
+  clearing_time(given, log, call) else first_time(log, call, false)
+}
+
+// The model has no counts or releases. An admitted call is up until the time of its end.
+fn model(limits: [Small], given: Given, log: [Entry], order: [Call]) -> List<Ending> {
+  var endings = List.filled(5, Ending { load: 0, peak: 0, verdicts: Map(), cleared: Set() })
   var admitted = List<Call>()
   for call in order {
     now = first_time(log, call, true) else panic("only calls with setups are ordered")
-    up = admitted.filter(other => (first_time(log, other, false) else now + 1) > now)
+    up = admitted.filter(other => (end_time(given, log, other) else now + 1) > now)
     account_fits = up.count(other => other.account == call.account) < limits[call.account]
     trunk_fits = up.count(other => other.trunk == call.trunk) < limits[call.trunk]
     verdict: Verdict = match (account_fits, trunk_fits) {
@@ -63,7 +94,8 @@ fn model(limits: [Small], log: [Entry], order: [Call]) -> List<Ending> {
       ending.verdicts[call.name] = verdict
       if verdict != :admitted { continue }
       ending.peak = max(ending.peak, up.count(other => other.uses(at)) + 1)
-      if first_time(log, call, false) is none { ending.load += 1 }
+      if end_time(given, log, call) is none { ending.load += 1 }
+      if clearing_time(given, log, call) is not none { ending.cleared.add(call.name) }
     }
   }
 
@@ -86,7 +118,7 @@ fn fair_order(log: [Entry]) -> List<Call> {
 }
 
 // Works out what became of one call's records, from their times and its verdict.
-fn model_outcomes(log: [Entry], call: Call, verdict: Verdict?) -> List<Outcome> {
+fn model_outcomes(given: Given, log: [Entry], call: Call, verdict: Verdict?) -> List<Outcome> {
   setups = log.count(entry => entry.call == call and entry.is_setup)
   hangups = log.count(entry => entry.call == call and not entry.is_setup)
   start = first_time(log, call, true) else return List.filled(hangups, Outcome.hangup_without_setup)
@@ -99,7 +131,7 @@ fn model_outcomes(log: [Entry], call: Call, verdict: Verdict?) -> List<Outcome> 
     if end <= start {
       :early_hangup
     } else if verdict == :admitted {
-      :released
+      if clearing_time(given, log, call) is none { :released } else { :hangup_of_cleared }
     } else {
       :hangup_of_rejected
     }
@@ -126,21 +158,22 @@ fn counts_are_right(day: Day, limits: [Small]) -> Bool {
 }
 
 fn ending_of(level: Level, day: Day) -> Ending {
-  var verdicts = Map<Text, Verdict>()
+  var verdicts = Map<Text, Verdict>(), cleared = Set<Text>()
   for id, state in level.calls {
     if state.verdict is some(verdict) { verdicts[day.call_name(id)] = verdict }
+    if state.was_cleared { cleared.add(day.call_name(id)) }
   }
 
-  Ending { load: level.load, peak: level.peak, verdicts }
+  Ending { load: level.load, peak: level.peak, verdicts, cleared }
 }
 
-// Plays the setups of each instant at once, and the hangups too. Each switch gets a core, so that a
-// simulation can change switches between any two operations.
+// Plays the setups of each instant at once, and likewise its hangups and its clearings. Each switch
+// gets a core, so that a simulation can change switches between any two operations.
 fn race_ties(day: Day) -> Tally {
   var tally = Tally()
   for tied in day.records.chunks_by(record => (record.time, record.event)) {
     scripts = tied.group_by(record => record.switch).values()
-    for outcomes in cores.map(scripts, script => script.map(record => play(day, record))) {
+    for outcomes in cores.map(scripts, script => script.filter_map(record => play(day, record))) {
       for outcome in outcomes { tally.increment(outcome) }
     }
   }
@@ -150,10 +183,14 @@ fn race_ties(day: Day) -> Tally {
 
 type Ties = replayed | raced
 
-fn check_replay(limits: [Small], log: [Entry], ties: Ties) {
-  limit_rows = List.filled_by(5, at => "{level_names[at]},{limits[at]}")
+fn check_replay(limits: [Small], log: [Entry], ties: Ties, given: Given = Given {}) {
+  limit_rows = List.filled_by(5, at => {
+    "{level_names[at]},{limits[at]},{cell(given.rows[at].longest)},{cell(given.rows[at].lost)}"
+  })
+
+  options = Settings { longest: given.options.longest, lost: given.options.lost }
   log_rows = log.map(entry => entry.row())
-  day = day_of(ceilings_of(limit_rows), log_rows)
+  day = day_of(ceilings_with(options, limit_rows), log_rows)
   with Levels = limits.map(limit => LockedLevel.new(Level.new(limit))) {
     tally = always(
       () => counts_are_right(day, limits),
@@ -164,19 +201,21 @@ fn check_replay(limits: [Small], log: [Entry], ties: Ties) {
 
     endings = snapshots().map(level => ending_of(level, day))
     allowed = if ties == :raced { orders(log, Call.all) } else { [fair_order(log)] }
-    expect allowed.any(order => model(limits, log, order) == endings)
+    expect allowed.any(order => model(limits, given, log, order) == endings)
 
-    // Each record has one outcome, and each admitted call is released once or is still up.
+    // Each record has one outcome, and each admitted call hung up, was cleared or is still up.
     expect tally.values().sum() == log.size
     still_up = endings[0].load + endings[3].load
+    cleared = endings[0].cleared.size + endings[3].cleared.size
     ended_early = Call.all.count(
       call => endings[call.trunk].verdicts.get(call.name) == :admitted
         and (first_time(log, call, false) else 9) <= (first_time(log, call, true) else 0)
     )
-    expect (tally.get(:admitted) else 0) == (tally.get(:released) else 0) + ended_early + still_up
+    expect (tally.get(:admitted) else 0)
+      == (tally.get(:released) else 0) + ended_early + cleared + still_up
 
     outcomes = Call.all.flat_map(call => {
-      model_outcomes(log, call, endings[call.trunk].verdicts.get(call.name))
+      model_outcomes(given, log, call, endings[call.trunk].verdicts.get(call.name))
     })
 
     expect Outcome.all.map(outcome => tally.get(outcome) else 0)
@@ -196,6 +235,34 @@ test "if its ties race, any day matches the model in some order of them" (
   log: Entries,
 ) {
   check_replay(limits, log, :raced)
+}
+
+test "with any settings, any day matches the model, whether or not its ties race" (
+  limits: [Small; 5],
+  given: Given,
+  log: Entries,
+  ties: Ties,
+) {
+  check_replay(limits, log, ties, given)
+}
+
+test "clearings that tie with hangups, setups and the day's end match the model" {
+  check_replay(
+    [2, 1, 2, 1, 1],
+    [
+      Entry { second: 0, switch: 0, is_setup: true, call: :a },
+      Entry { second: 0, switch: 1, is_setup: true, call: :c },
+      Entry { second: 0, switch: 2, is_setup: true, call: :e },
+      Entry { second: 1, switch: 3, is_setup: true, call: :a },
+      Entry { second: 2, switch: 3, is_setup: false, call: :e },
+      Entry { second: 2, switch: 2, is_setup: true, call: :b },
+      Entry { second: 2, switch: 3, is_setup: true, call: :d },
+      Entry { second: 3, switch: 1, is_setup: false, call: :a },
+      Entry { second: 3, switch: 2, is_setup: false, call: :a },
+    ],
+    each(Ties.all),
+    Given { options: Cells { longest: 2, lost: each(1, 3) } },
+  )
 }
 
 test "switches that race in a busy day match the model" {

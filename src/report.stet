@@ -138,6 +138,6 @@ fn records_section(day: Day, tally: Tally, shows_clearing: Bool) -> Text {
     row
   })
 
-  "Switches: {day.switches.size}\nRecords: {day.records.size}\n"
+  "Switches: {day.switches.size}\nRecords: {day.row_count()}\n"
     + unicode.format_table(rows, [:left, :right])
 }
