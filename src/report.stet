@@ -4,7 +4,7 @@ import unicode { Align }
 import ./admission { Route }
 import ./ceilings { Ceilings, Limit }
 import ./day { Day, Record }
-import ./level { CallId, Level, Verdict }
+import ./level { CallId, CallState, Level, Verdict }
 import ./names { all_trunks, cell }
 import ./replay { Outcome, Replay, Tally }
 
@@ -12,30 +12,40 @@ pub fn text(ceilings: Ceilings, day: Day, replay: Replay) -> Text {
   proved require day.is_in_order()
 
   shows_clearing = ceilings.has_settings()
-  [
-    levels_section(ceilings.limits, replay.levels),
-    still_up_section(ceilings.limits, day, replay.levels),
-    records_section(day, replay.tally, shows_clearing),
-  ].join("\n")
-}
-
-fn levels_section(limits: [Limit], levels: [Level]) -> Text {
-  var rows: List<List<Text>> = [
-    [
-      "account", "trunk", "ceiling", "peak", "admitted", "rejected", "trunk full", "account full",
-      "both full", "still up",
-    ],
+  var sections: List<Text> = [
+    levels_section(ceilings.limits, replay.levels, shows_clearing),
+    still_up_section(ceilings.limits, day, replay.levels, shows_clearing),
   ]
-  for at, limit in limits { rows.push(level_row(limit, levels[at])) }
-  unicode.format_table(rows, List.filled(2, Align.left) + List.filled(8, Align.right))
+  if shows_clearing {
+    sections.push(cleared_section(ceilings.limits, day, replay.levels))
+  }
+
+  sections.push(records_section(day, replay.tally, shows_clearing))
+  sections.join("\n")
 }
 
-fn level_row(limit: Limit, level: Level) -> List<Text> {
+fn levels_section(limits: [Limit], levels: [Level], shows_clearing: Bool) -> Text {
+  var columns: List<Text> = [
+    "account", "trunk", "ceiling", "peak", "admitted", "rejected", "trunk full", "account full",
+    "both full",
+  ]
+  if shows_clearing { columns.push("cleared") }
+  columns.push("still up")
+
+  var rows: List<List<Text>> = [columns]
+  for at, limit in limits { rows.push(level_row(limit, levels[at], shows_clearing)) }
+  unicode.format_table(
+    rows,
+    List.filled(2, Align.left) + List.filled(columns.size - 2, Align.right),
+  )
+}
+
+fn level_row(limit: Limit, level: Level, shows_clearing: Bool) -> List<Text> {
   trunk_full = count(level, :trunk_full)
   account_full = count(level, :account_full)
   both_full = count(level, :both_full)
   rejected = trunk_full + account_full + both_full
-  numbers = [
+  var numbers: List<Int> = [
     level.ceiling,
     level.peak,
     count(level, :admitted),
@@ -43,8 +53,13 @@ fn level_row(limit: Limit, level: Level) -> List<Text> {
     trunk_full,
     account_full,
     both_full,
-    level.load,
   ]
+  if shows_clearing {
+    numbers.push(level.calls.count((_, state) => state.was_cleared))
+  }
+
+  numbers.push(level.load)
+
   trunk: Text = if limit.trunk.is_empty() { all_trunks } else { cell(limit.trunk) }
   [cell(limit.account), trunk] + numbers.map(number => "{number}")
 }
@@ -53,22 +68,36 @@ fn count(level: Level, verdict: Verdict) -> Int {
   level.calls.count((_, state) => state.verdict == verdict)
 }
 
-// True if the record is a setup, and its trunk has its call up.
-spec fn is_still_up(record: Record, day: Day, levels: [Level]) -> Bool {
+// The report's two lists of calls.
+type CallList = still_up | cleared
+
+fn CallList.includes(self, state: CallState) -> Bool {
+  match self {
+    :still_up => state.is_up()
+    :cleared => state.was_cleared
+  }
+}
+
+// True if the record is a setup, and its call belongs in the list by its state at its trunk.
+spec fn is_in(list: CallList, record: Record, day: Day, levels: [Level]) -> Bool {
   record.event == :setup
     and day.route(record.call) is some(route)
     and levels.get(route.trunk) is some(trunk)
-    and trunk.state(record.call).is_up()
+    and if list == :cleared {
+      trunk.state(record.call).was_cleared
+    } else {
+      trunk.state(record.call).is_up()
+    }
 }
 
-// Returns the first setup of each call that's still up, oldest first.
-fn still_up(day: Day, levels: [Level]) -> List<Record> {
+// Returns the first setup of each call in the list, oldest first.
+fn calls_in(list: CallList, day: Day, levels: [Level]) -> List<Record> {
   proved require day.is_in_order()
 
-  // It has every call that's up, each once, and no other.
-  claim every setup in result { day.records.has(setup) and is_still_up(setup, day, levels) }
+  // It has every call that belongs in it, each once, and no other.
+  claim every setup in result { day.records.has(setup) and is_in(list, setup, day, levels) }
   claim every record in day.records {
-    if is_still_up(record, day, levels) {
+    if is_in(list, record, day, levels) {
       any setup in result { setup.call == record.call and setup.time <= record.time }
     }
   }
@@ -83,11 +112,11 @@ fn still_up(day: Day, levels: [Level]) -> List<Record> {
   for at, record in day.records {
     invariant every call: CallId { listed.has(call) == setups.any(setup => setup.call == call) }
     invariant every setup in setups {
-      day.records[..at].has(setup) and is_still_up(setup, day, levels)
+      day.records[..at].has(setup) and is_in(list, setup, day, levels)
     }
 
     invariant every done in day.records[..at] {
-      if is_still_up(done, day, levels) {
+      if is_in(list, done, day, levels) {
         any setup in setups { setup.call == done.call and setup.time <= done.time }
       }
     }
@@ -99,7 +128,7 @@ fn still_up(day: Day, levels: [Level]) -> List<Record> {
     }
 
     if record.event != :setup { continue }
-    if not levels[route_of(record, day).trunk].state(record.call).is_up() { continue }
+    if not list.includes(levels[route_of(record, day).trunk].state(record.call)) { continue }
     if not listed.add(record.call) { continue }  // This setup is a repeat.
     setups.push(record)
   }
@@ -111,24 +140,51 @@ fn route_of(setup: Record, day: Day) -> Route {
   day.route(setup.call) else panic("a setup gives its call a route")
 }
 
-fn still_up_section(limits: [Limit], day: Day, levels: [Level]) -> Text {
+const call_columns: List<Text> = ["call", "account", "trunk", "switch", "set up at"]
+
+fn call_row(setup: Record, limits: [Limit], day: Day) -> List<Text> {
+  limit = limits[route_of(setup, day).trunk]
+  [
+    cell(day.call_name(setup.call)),
+    cell(limit.account),
+    cell(limit.trunk),
+    cell(day.switch_name(setup.switch)),
+    time.format(setup.time),
+  ]
+}
+
+// The first row names the columns, and is left out if it's the only one.
+fn calls_section(title: Str, rows: [List<Text>]) -> Text {
+  heading = "{title}: {rows.size - 1}\n"
+  if rows.size == 1 { heading } else { heading + unicode.format_table(rows, []) }
+}
+
+fn still_up_section(limits: [Limit], day: Day, levels: [Level], shows_clearing: Bool) -> Text {
   proved require day.is_in_order()
 
-  setups = still_up(day, levels)
-  var rows: List<List<Text>> = [["call", "account", "trunk", "switch", "set up at"]]
-  for record in setups {
-    limit = limits[route_of(record, day).trunk]
-    rows.push([
-      cell(day.call_name(record.call)),
-      cell(limit.account),
-      cell(limit.trunk),
-      cell(day.switch_name(record.switch)),
-      time.format(record.time),
-    ])
+  var rows: List<List<Text>> = [call_columns]
+  for setup in calls_in(:still_up, day, levels) { rows.push(call_row(setup, limits, day)) }
+  calls_section(if shows_clearing { "Calls still up" } else { "Calls that never hung up" }, rows)
+}
+
+fn cleared_section(limits: [Limit], day: Day, levels: [Level]) -> Text {
+  proved require day.is_in_order()
+
+  clearings = day.earliest(:clearing)
+  hangups = day.earliest(:hangup)
+  var rows: List<List<Text>> = [call_columns + ["cleared at", "hung up at"]]
+  for setup in calls_in(:cleared, day, levels) {
+    clearing = clearings[setup.call] else panic("only a clearing clears a call")
+    hung_up_at: Text = if hangups[setup.call] is some(hangup) {
+      time.format(hangup.time)
+    } else {
+      "never"
+    }
+
+    rows.push(call_row(setup, limits, day) + [time.format(clearing.time), hung_up_at])
   }
 
-  heading = "Calls that never hung up: {setups.size}\n"
-  if setups.is_empty() { heading } else { heading + unicode.format_table(rows, []) }
+  calls_section("Calls that were cleared", rows)
 }
 
 fn records_section(day: Day, tally: Tally, shows_clearing: Bool) -> Text {
