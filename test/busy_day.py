@@ -1,6 +1,7 @@
 #!/usr/bin/env python3
 """Runs large days through the built program, $PROGRAM. It runs in an empty folder."""
 import hashlib
+import heapq
 import os
 import random
 import subprocess
@@ -9,35 +10,46 @@ from datetime import datetime, timedelta
 
 MIDNIGHT = datetime(2027, 1, 6)
 VERDICTS = ["admitted", "trunk full", "account full", "both full"]
+SETTINGS = ["longest", "lost"]
 
-Report = namedtuple("Report", "levels still_up counts")
+Report = namedtuple("Report", "levels still_up cleared counts")
 
 
 def timestamp(ms):
     return (MIDNIGHT + timedelta(milliseconds=ms)).isoformat(timespec="milliseconds") + "Z"
 
 
-def replay(ceilings, records):
-    """Returns every row of the report's three sections, in order."""
+def replay(ceilings, records, settings={}):
+    """Returns every row of the report's sections, in order.
+
+    A key of `settings` is a setting's name with a trunk, an account or "option".
+    """
+    columns = SETTINGS if settings else []
     with open("ceilings.csv", "w") as file:
-        print("account,trunk,ceiling", file=file)
-        for (account, trunk), ceiling in ceilings.items():
-            print(account, trunk, ceiling, sep=",", file=file)
+        print("account,trunk,ceiling", *columns, sep=",", file=file)
+        for at, ceiling in ceilings.items():
+            cells = (settings.get((name, at), "") for name in columns)
+            print(*at, ceiling, *cells, sep=",", file=file)
     with open("day.csv", "w") as file:
         print("time,switch,event,call,account,trunk", file=file)
         for ms, event, switch, call, (account, trunk) in records:
             file.write(f"{timestamp(ms)},s{switch},{event},{call},{account},{trunk}\n")
 
-    command = [os.environ["PROGRAM"], "ceilings.csv", "day.csv"]
+    options = [f"--{name}={seconds}" for (name, at), seconds in settings.items() if at == "option"]
+    command = [os.environ["PROGRAM"], *options, "ceilings.csv", "day.csv"]
     report = subprocess.run(command, check=True, stdout=subprocess.PIPE, text=True).stdout
-    table, still_up, counts = (section.splitlines() for section in report.split("\n\n"))
-    assert still_up[0] == f"Calls that never hung up: {len(still_up[2:])}"
+    table, *lists, counts = (section.splitlines() for section in report.split("\n\n"))
+    titles = ["still up", "that were cleared"] if settings else ["that never hung up"]
+    assert len(lists) == len(titles)
+    for title, lines in zip(titles, lists):
+        assert lines[0] == f"Calls {title}: {len(lines[2:])}"
     return Report(
         levels=[
             ((account, trunk.replace("(all)", "")), [int(number) for number in numbers])
             for account, trunk, *numbers in map(str.split, table[1:])
         ],
-        still_up=[line.split() for line in still_up[2:]],
+        still_up=[line.split() for line in lists[0][2:]],
+        cleared=[line.split() for line in lists[1][2:]] if settings else [],
         counts={label: int(count) for label, count in (line.rsplit(None, 1) for line in counts)},
     )
 
@@ -56,13 +68,32 @@ def in_whole_seconds(records):
     return [(ms - ms % 1000, *rest) for ms, *rest in records]
 
 
-def plain_replay(ceilings, records):
-    """Works out the same answer one record at a time."""
+def limit_ms(settings, trunk, has_hangup):
+    applying = []
+    for name in ["longest"] if has_hangup else SETTINGS:
+        keys = [(name, at) for at in (trunk, (trunk[0], ""), "option")]
+        applying += [settings[key] * 1000 for key in keys if key in settings][:1]
+    return min(applying, default=None)
+
+
+def plain_replay(ceilings, records, settings={}):
+    """Works out the same answer one record at a time, with a timer for each call that's up."""
     load, peak, verdicts, counts = Counter(), Counter(), Counter(), Counter()
     seen, hung_up, up, rows = set(), set(), {}, {}
     has_setup = {call for _, event, _, call, _ in records if event == "setup"}
+    has_hangup = {call for _, event, _, call, _ in records if event == "hangup"}
+    timers, cleared_at, hung_up_at = [], {}, {}
+
+    def clear_until(ms):
+        while timers and timers[0][0] <= ms:
+            due, call = heapq.heappop(timers)
+            if call in up:
+                cleared_at[call] = timestamp(due)
+                verdicts.update((at, "cleared") for at in up[call])
+                load.subtract(up.pop(call))
 
     for ms, event, switch, call, trunk in sorted(records, key=turn):
+        clear_until(ms - 1 if event == "hangup" else ms)
         if event == "hangup":
             if call not in has_setup:
                 counts["hangups with no setup in the log"] += 1
@@ -72,6 +103,9 @@ def plain_replay(ceilings, records):
                 counts["hangups at or before their setup"] += 1
             elif call in up:
                 counts["hangups that released a call"] += 1
+            elif call in cleared_at:
+                counts["hangups of a cleared call"] += 1
+                hung_up_at[call] = timestamp(ms)
             else:
                 counts["hangups of a rejected call"] += 1
             hung_up.add(call)
@@ -92,17 +126,26 @@ def plain_replay(ceilings, records):
                 up[call] = [trunk, account]
                 rows[call] = [call, *trunk, f"s{switch}", timestamp(ms)]
                 load.update(up[call])
+                if limit := limit_ms(settings, trunk, call in has_hangup):
+                    heapq.heappush(timers, (ms + limit, call))
+    clear_until(max(ms for ms, *_ in records))
 
     # If two counts were equal, the report could swap them unnoticed.
-    assert len(set(counts.values())) == 8, counts
+    assert len(set(counts.values())) == (9 if settings else 8), counts
     counts["Switches:"] = len({switch for _, _, switch, _, _ in records})
     counts["Records:"] = len(records)
 
     levels = []
     for at, ceiling in sorted(ceilings.items()):
         admitted, *rejected = (verdicts[at, verdict] for verdict in VERDICTS)
-        levels.append((at, [ceiling, peak[at], admitted, sum(rejected), *rejected, load[at]]))
-    return Report(levels, [rows[call] for call in up], dict(counts))
+        endings = [verdicts[at, "cleared"], load[at]] if settings else [load[at]]
+        levels.append((at, [ceiling, peak[at], admitted, sum(rejected), *rejected, *endings]))
+    cleared = [
+        [*row, cleared_at[call], hung_up_at.get(call, "never")]
+        for call, row in rows.items()
+        if call in cleared_at
+    ]
+    return Report(levels, [rows[call] for call in up], cleared, dict(counts))
 
 
 def busy_day():
@@ -124,10 +167,19 @@ def busy_day():
         records.append((rng.randrange(360_000), "hangup", rng.randrange(300), call, ("", "")))
     rng.shuffle(records)
 
-    for log in records, in_whole_seconds(records):
-        report, expected = replay(ceilings, log), plain_replay(ceilings, log)
+    # In whole seconds, clearings often tie with hangups and setups. Cutting the log at noon leaves
+    # calls that are due after its end.
+    given = {(name, at): rng.randrange(1, 500) for name in SETTINGS for at in ceilings}
+    given = {key: seconds for key, seconds in given.items() if rng.random() < 0.4}
+    given["lost", "option"] = 180
+    coarse = in_whole_seconds(records)
+    cut_short = [record for record in coarse if record[0] < 43_200_000]
+
+    for log, settings in (records, {}), (coarse, {}), (cut_short, given):
+        report, expected = replay(ceilings, log, settings), plain_replay(ceilings, log, settings)
         assert report.levels == expected.levels
         assert report.still_up == expected.still_up and len(expected.still_up) > 20
+        assert report.cleared == expected.cleared and (len(expected.cleared) > 1000 or not settings)
         assert report.counts == expected.counts, (report.counts, expected.counts)
 
 
@@ -138,7 +190,7 @@ def stampede():
     for switch in range(10_000):
         records.append((1, "setup", switch, f"c{switch}", ("a", "t")))
         records.append((2, "hangup", switch, "first", ("", "")))
-    levels, still_up, counts = replay(ceilings, records)
+    levels, still_up, _, counts = replay(ceilings, records)
     numbers = [5_000, 5_000, 5_001, 0, 5_001, 0, 4_999]
     assert levels == [(at, [ceiling, *numbers]) for at, ceiling in ceilings.items()]
     winners = sorted((f"c{switch}" for switch in range(10_000)), key=digest)[:4_999]
@@ -146,6 +198,22 @@ def stampede():
     assert all(row == [f"c{row[3][1:]}", "a", "t", row[3], timestamp(1)] for row in still_up)
     assert counts["hangups that released a call"] == 1
     assert counts["hangups that were duplicates"] == 9_999
+
+
+def mass_clearing():
+    """Ten thousand switches clear their calls at one instant, and each place is taken at once."""
+    ceilings = {("a", ""): 10_000, ("a", "t"): 10_000}
+    records = []
+    for switch in range(10_000):
+        records.append((0, "setup", switch, f"old{switch}", ("a", "t")))
+        records.append((60_000, "setup", switch, f"new{switch}", ("a", "t")))
+        if switch % 4 == 0:
+            records.append((60_000, "hangup", 9_999 - switch, f"old{switch}", ("", "")))
+    levels, _, cleared, counts = replay(ceilings, records, {("longest", "option"): 60})
+    assert levels == [(at, [10_000, 10_000, 20_000, 0, 0, 0, 0, 7_500, 10_000]) for at in ceilings]
+    overdue = sorted((f"old{switch}" for switch in range(10_000) if switch % 4), key=digest)
+    assert [call for call, *_ in cleared] == overdue
+    assert counts["hangups that released a call"] == 2_500
 
 
 def quiet_trunk():
@@ -173,3 +241,4 @@ def quiet_trunk():
 busy_day()
 quiet_trunk()
 stampede()
+mass_clearing()
