@@ -30,7 +30,7 @@ pub type Ceilings {
   // These are sorted by name, so each account comes just before its trunks.
   pub readonly limits: List<Limit>,
   routes: Map<(Text, Text), Route>,
-  options: Settings,
+  pub readonly options: Settings,
 }
   claim not @limits.is_empty()
 

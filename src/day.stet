@@ -74,20 +74,49 @@ pub spec fn Day.is_in_order(self) -> Bool {
 
 pub fn Day.route(self, call: CallId) -> Route? { @routes.value_at(call) }
 
+// Like `route`, but it can't panic, so a spec function can call it.
+pub spec fn Day.known_route(self, call: CallId) -> Route? {
+  if 0 <= call < @routes.size { @routes.value_at(call) } else { none }
+}
+
 pub fn Day.call_name(self, call: CallId) -> Str { @routes.key_at(call) }
 
 pub fn Day.switch_name(self, switch: Size) -> Str { @switches.key_at(switch) }
 
 // Returns each call's earliest record of this event. In a tie, that's the first in `records`.
 pub fn Day.earliest(self, event: Event) -> List<Record?> {
-  var found = List<Record?>.filled(@routes.size, none)
-  for record in @records {
-    if record.event != event { continue }
-    if found[record.call] is some(earlier) and earlier.time <= record.time { continue }
-    found[record.call] = record
+  claim result.size == @routes.size
+  claim every call, found in result {
+    if found is some(record) {
+      @records.has(record) and record.call == call and record.event == event
+    }
   }
 
-  found
+  claim every record in @records {
+    if record.event == event {
+      result[record.call] is some(first) and first.time <= record.time
+    }
+  }
+
+  var firsts = List<Record?>.filled(@routes.size, none)
+  for at, record in @records {
+    invariant firsts.size == @routes.size
+    invariant every call, found in firsts {
+      if found is some(first) {
+        @records.has(first) and first.call == call and first.event == event
+      }
+    }
+
+    invariant every done in @records[..at] {
+      if done.event == event { firsts[done.call] is some(first) and first.time <= done.time }
+    }
+
+    if record.event != event { continue }
+    if firsts[record.call] is some(earlier) and earlier.time <= record.time { continue }
+    firsts[record.call] = record
+  }
+
+  firsts
 }
 
 pub fn Day.row_count(self) -> Int { @records.count(record => record.event != :clearing) }
@@ -95,26 +124,45 @@ pub fn Day.row_count(self) -> Int { @records.count(record => record.event != :cl
 pub fn read(take input: io.Reader, ceilings: Ceilings) -> Day {
   claim if succeeds { result.is_in_order() }
 
+  // A call has a clearing at its limit if it's due one, and no clearing at any other time.
+  claim if succeeds { clearings.are_all_due(result.records, result, ceilings) }
+  claim if succeeds {
+    every setup in result.records { clearings.covers(result.records, result, ceilings, setup) }
+  }
+
   // There's one record for each row that was read.
   claim if succeeds { result.row_count() == rows.decode<Row>.calls.size }
 
   var day = Day {}
-  rows.for_each<Row>(input, [], (row, line) => day.add(row, line, ceilings))
+  rows.for_each<Row>(input, [], (row, line) => {
+    invariant every record in day.records { record.event != :clearing }
+
+    day.add(row, line, ceilings)
+  })
+
   day.add_clearings(ceilings)
+  spec unsorted = day
   day.sort()
+  proof clearings.due_by_the_log_alone(unsorted, day, ceilings)
   day
 }
 
 fn Day.add_clearings(edit self, ceilings: Ceilings) {
+  proved require every record in @records { record.event != :clearing }
+  claim @row_count() == old @records.size
+  claim clearings.are_all_due(@records, self, ceilings)
+  claim every setup in @records { clearings.covers(@records, self, ceilings, setup) }
+
   due = clearings.schedule(self, ceilings)
   @as_added = proof_only(@as_added + due)
   @records.append(due)
+  proof clearings.due_by_the_log_alone(old self, self, ceilings)
 }
 
 // The sorts are stable, so a call's setups at one instant stay in the log's order.
 fn Day.sort(edit self) {
   claim @is_in_order()
-  claim @records.size == old @records.size
+  claim @records.size == old @records.size and @row_count() == old @row_count()
   claim identical(self, Day { ..old self, records: @records })
 
   @records.sort_by_int(record => record.slot())
