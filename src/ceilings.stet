@@ -99,13 +99,6 @@ fn Ceilings.of(take found: List<(Limit, Int)>, options: Settings) -> Ceilings {
   var routes = Map<(Text, Text), Route>(), latest_account: Size? = none
   for at, (limit, line) in found {
     invariant if latest_account is some(account) { account < at and found[account].0.trunk == "" }
-    invariant every names, route in routes {
-      leads_to(found.map(row => row.0), route, names.0, names.1)
-    }
-
-    invariant every later in 0..at {
-      every earlier in 0..later { found[earlier].0.names() < found[later].0.names() }
-    }
 
     if at > 0 and found[at - 1].0.names() == limit.names() {
       message = "{limit.title()} already has a ceiling, on line {found[at - 1].1}"

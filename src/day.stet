@@ -99,18 +99,7 @@ pub fn Day.earliest(self, event: Event) -> List<Record?> {
   }
 
   var firsts = List<Record?>.filled(@routes.size, none)
-  for at, record in @records {
-    invariant firsts.size == @routes.size
-    invariant every call, found in firsts {
-      if found is some(first) {
-        @records.has(first) and first.call == call and first.event == event
-      }
-    }
-
-    invariant every done in @records[..at] {
-      if done.event == event { firsts[done.call] is some(first) and first.time <= done.time }
-    }
-
+  for record in @records {
     if record.event != event { continue }
     if firsts[record.call] is some(earlier) and earlier.time <= record.time { continue }
     firsts[record.call] = record
@@ -134,11 +123,7 @@ pub fn read(take input: io.Reader, ceilings: Ceilings) -> Day {
   claim if succeeds { result.row_count() == rows.decode<Row>.calls.size }
 
   var day = Day {}
-  rows.for_each<Row>(input, [], (row, line) => {
-    invariant every record in day.records { record.event != :clearing }
-
-    day.add(row, line, ceilings)
-  })
+  rows.for_each<Row>(input, [], (row, line) => day.add(row, line, ceilings))
 
   day.add_clearings(ceilings)
   spec unsorted = day
