@@ -35,7 +35,8 @@ pub fn run(day: Day, ceilings: Ceilings) -> Replay {
   claim never uses Levels.hang_up except [admission.hang_up]
   claim never uses Levels.clear except [admission.clear]
 
-  // A call is admitted or released only when a replayer plays a record, in one replay of the day.
+  // A call is admitted, released or cleared only when a replayer plays a record, in one replay of
+  // the day.
   claim never uses admission.set_up except [play]
   claim never uses admission.hang_up except [play]
   claim never uses admission.clear except [play]
