@@ -1,13 +1,18 @@
 # Notes
 
 ## Open questions
-None.
+- **What should happen to carried calls that don't fit a proposed ceiling?** The ticket has every
+  carried call up and admitted, but SPEC.md says that no count ever exceeds its ceiling. For now the
+  ceiling wins: carried calls are judged in the order of their ids' digests, and one that finds its
+  trunk or account full is rejected. It's counted in the table's `rejected` and in "Calls carried
+  over", but not in "setups rejected". Should the report count these on a line of their own, or should
+  such a log be refused?
 
 ## Rules that must always hold
-1. No trunk and no account ever has more calls up than its ceiling.
+1. No trunk and no account ever has more calls up than its ceiling, even with carried calls.
 2. An admitted call counts against its trunk and its account together. A rejected one counts against
    neither.
-3. A setup is rejected only if its trunk or its account is full when its turn comes.
+3. A setup or a carried call is rejected only if its trunk or its account is full when its turn comes.
 4. A call is released at most once, by a hangup or a clearing, at both levels together, however many
    hangups it has and however early they come. Each admitted call ends released by its hangup, cleared
    or still up. A call that was never admitted is never released or cleared.
@@ -15,6 +20,7 @@ None.
 6. The same records, ceilings and settings give the same peaks, admissions, rejections, clearings and
    calls still up, whatever the order of the rows, and whichever switch each record came from.
 7. No call stays up past its limit, and none is cleared before it.
+8. A call is carried over at most once, and never if it has a setup in the log.
 
 ## Other rules
 - A call whose hangup has its setup's time counts as having hung up early.
@@ -23,17 +29,28 @@ None.
 - A call's id is unique for the whole day, across all switches. A second setup with the same id is a
   repeat, even after the call has hung up, and if it names another trunk, the log is refused.
 - A hangup is matched by its id alone. It may come from any switch, and its account and trunk are
-  ignored, since its setup gives them.
+  ignored unless its call is carried over.
 - A hangup that comes before its setup is remembered, however early it is, and any later one is a
   duplicate. The setup is judged like any other, and if it's admitted, the call counts toward the peak
   and is released in the same step.
-- A hangup with no setup in the log, as for a call from the day before, is only counted.
+- A hangup with no setup in the log, as for a call from the day before, is only counted, unless its
+  call is carried over.
+- With `--carry-over`, a call is carried over if it has no setup in the log, and one of its hangups
+  names both an account and a trunk. A hangup that gives just one of the two names nothing, so it
+  can't disagree with another.
+- Carried calls take their places before the log's earliest record, even if that's one of their
+  hangups. Their hangups are counted like those of a call that was set up earlier. They add nothing to
+  the counts of records, switches or setups.
+- The log is refused if a carried call's hangups name a trunk with no ceiling, or two different trunks.
+  The refusal gives the first line that does so. That's only known at the log's end, so any other
+  mistake in the log is reported first.
 - Each hangup is counted once, as the first of these that fits: it has no setup in the log, it's a
   duplicate, it's at or before its setup, its call was rejected, its call had been cleared, or it
   released its call.
 - For each of the settings `longest` and `lost`, a call takes its trunk's value, else its account's,
   else the option's. `lost` applies only to a call that has no hangup anywhere in the log. A call's
-  limit is the shorter of those that apply, and runs from its earliest setup.
+  limit is the shorter of those that apply, and runs from its earliest setup. A carried call's runs
+  from the log's earliest record.
 - Only an empty cell is blank, and it can't exempt a trunk from its account's setting or the option.
 - A call that's still up at its limit is cleared, and still counts as admitted. At one instant, hangups
   go first, then clearings, then setups.
@@ -53,6 +70,7 @@ None.
   extra column, and a setting that isn't a whole number from 1 to 604800, even one that no call takes.
 - Accounts and trunks are reported in order of name, and calls that are still up or were cleared oldest
   first. Those with the same time are in the order of their ids' digests, whatever their accounts.
+  Carried calls that were cleared come first, by digest.
 - Only admitted calls are listed, so the lists change with the ceilings.
 - A call is listed with the switch and time of its earliest setup. If it has several at that instant,
-  the first in the log gives the switch.
+  the first in the log gives the switch. A carried call has `unknown` for both.
