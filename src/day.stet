@@ -1,4 +1,5 @@
-// A day's log of call setups and hangups, and the clearings that are due among them.
+// A day's log of call setups and hangups, the calls that are carried over into it, and the
+// clearings that are due among them.
 import csv
 import io
 import sha256
@@ -9,57 +10,70 @@ import ./level { CallId }
 import ./names { quoted }
 import ./rows { Invalid }
 
-pub type Event = hangup | clearing | setup
+// A start asks for a place at its call's trunk and account. A carry-over is the start of a call
+// that was already up when the log began.
+pub table Event | is_start: Bool | is_logged: Bool {
+  carry_over    | true           | false
+  hangup        | false          | true
+  clearing      | false          | false
+  setup         | true           | true
+}
 
-// A log can't have a clearing.
 type LoggedEvent = hangup | setup
 
-// A row of the file. A hangup's account and trunk aren't used, since its call's setup has them.
+// A row of the file. A hangup's account and trunk are used only if its call is carried over.
 data Row { time: Moment, switch: Name, event: LoggedEvent, call: Name, account: Text, trunk: Text }
 
 Row is csv.Csv
 
+// A hangup that names both an account and a trunk.
+data NamedHangup { call: CallId, account: Text, trunk: Text, line: Int }
+
 pub data Record { time: Moment, switch: Size, event: Event, call: CallId }
 
-// Each instant has three slots, for its hangups, its clearings and its setups.
-pub fn Record.slot(self) -> Int { (@time - Moment.epoch()).micros() * 3 + Int(@event) }
+// Each instant has four slots, for its carry-overs, its hangups, its clearings and its setups.
+pub fn Record.slot(self) -> Int { (@time - Moment.epoch()).micros() * 4 + Int(@event) }
 
-// An earlier record goes first. At the same instant, hangups go first, so that one at its call's
-// limit releases it, and setups go last, so that a place that's freed can be taken at once.
+// An earlier record goes first. At the same instant, carry-overs go first, since their calls were
+// already up. Hangups go next, so that one at its call's limit releases it, and setups go last, so
+// that a place that's freed can be taken at once.
 claim every first: Record {
   every second: Record {
     (first.slot() < second.slot())
       == (first.time < second.time
         or (first.time == second.time
-          and (first.event, second.event) is (:hangup, :clearing | :setup) | (:clearing, :setup)))
+          and (first.event, second.event) is (:carry_over, :hangup | :clearing | :setup)
+            | (:hangup, :clearing | :setup)
+            | (:clearing, :setup)))
   }
 }
 
 pub type Day {
   pub readonly records: List<Record> = [],  // These are in the order of play.
   pub readonly switches: Set<Text> = Set(),
+  pub readonly carries_over: Bool,
 
-  // A CallId is a position here. A call has no route if the log has only its hangups.
+  // A CallId is a position here. A call has no route if it has only hangups.
   routes: Map<Text, Route?> = Map(),
 
-  // The records as they were added: one for each row, and then the clearings.
+  // The records as they were added: one for each row, then the carry-overs, and then the clearings.
   as_added: ProofOnly<List<Record>> = proof_only([]),
 }
   // No record is lost, repeated or changed once it has been added.
   claim is_permutation(@records, @as_added)
 
-  // Every record has a known switch and call, and every setup and clearing has a route.
+  // Every record has a known switch and call, and all but a hangup have a route.
   claim every record in @records {
     record.switch < @switches.size
       and 0 <= record.call < @routes.size
       and (record.event == :hangup or @routes.value_at(record.call) is not none)
   }
 
-// True if `first` has to be played before `second`. Setups at the same instant go by the digests of
+// True if `first` has to be played before `second`. Starts in the same slot go by the digests of
 // their calls' ids, which favors no switch, trunk or row.
 pub spec fn Day.goes_before(self, first: Record, second: Record) -> Bool {
   if first.slot() != second.slot() { return first.slot() < second.slot() }
-  first.event == :setup and @digest(first.call) < @digest(second.call)
+  first.event.is_start and @digest(first.call) < @digest(second.call)
 }
 
 spec fn Day.digest(self, call: CallId) -> List<u8> {
@@ -108,9 +122,9 @@ pub fn Day.earliest(self, event: Event) -> List<Record?> {
   firsts
 }
 
-pub fn Day.row_count(self) -> Int { @records.count(record => record.event != :clearing) }
+pub fn Day.row_count(self) -> Int { @records.count(record => record.event.is_logged) }
 
-pub fn read(take input: io.Reader, ceilings: Ceilings) -> Day {
+pub fn read(take input: io.Reader, ceilings: Ceilings, carries_over: Bool) -> Day {
   claim if succeeds { result.is_in_order() }
 
   // A call has a clearing at its limit if it's due one, and no clearing at any other time.
@@ -122,9 +136,13 @@ pub fn read(take input: io.Reader, ceilings: Ceilings) -> Day {
   // There's one record for each row that was read.
   claim if succeeds { result.row_count() == rows.decode<Row>.calls.size }
 
-  var day = Day {}
-  rows.for_each<Row>(input, [], (row, line) => day.add(row, line, ceilings))
+  var day = Day { carries_over }, named = List<NamedHangup>()
+  rows.for_each<Row>(input, [], (row, line) => {
+    day.add(row, line, ceilings)
+    if carries_over and day.named_hangup(row, line) is some(hangup) { named.push(hangup) }
+  })
 
+  day.carry_over(named, ceilings)
   day.add_clearings(ceilings)
   spec unsorted = day
   day.sort()
@@ -132,9 +150,45 @@ pub fn read(take input: io.Reader, ceilings: Ceilings) -> Day {
   day
 }
 
+// Takes a row that has been added. Returns none if it's already known not to carry its call over.
+fn Day.named_hangup(self, row: Row, line: Int) -> NamedHangup? {
+  if row.account.is_empty() or row.trunk.is_empty() { return none }
+  call = @routes.position(row.call) else panic("the row has been added")
+  if @route(call) is not none { return none }
+  NamedHangup { call, account: row.account, trunk: row.trunk, line }
+}
+
+// Gives each of these calls that has no setup a route, and a start at the log's earliest record.
+// A setup may be on any line, so this has to wait until the whole log has been read.
+fn Day.carry_over(edit self, take hangups: List<NamedHangup>, ceilings: Ceilings) {
+  hangups.retain(hangup => @route(hangup.call) is none)
+  if hangups.is_empty() { return }
+  first = @records.min_by(record => record.time) else panic("each hangup is a record")
+  for hangup in hangups {
+    route = route_named(ceilings, hangup.account, hangup.trunk, hangup.line)
+    if @route(hangup.call) is some(earlier) {
+      if earlier == route { continue }
+      message = "call {quoted(@call_name(hangup.call))} also has a hangup on another trunk"
+      fail Invalid { line: hangup.line, message }
+    }
+
+    @routes.value_at(hangup.call) = route
+
+    // Its own switch isn't known, so it goes to the replayer of the log's earliest record.
+    record = Record { ..first, event: :carry_over, call: hangup.call }
+    @records.push(record)
+    @as_added = proof_only(@as_added + [record])
+  }
+}
+
+fn route_named(ceilings: Ceilings, account: Str, trunk: Str, line: Int) -> Route {
+  ceilings.route(account, trunk)
+    else fail Invalid { line, message: "{trunk_title(account, trunk)} has no ceiling" }
+}
+
 fn Day.add_clearings(edit self, ceilings: Ceilings) {
   proved require every record in @records { record.event != :clearing }
-  claim @row_count() == old @records.size
+  claim @row_count() == old @row_count()
   claim clearings.are_all_due(@records, self, ceilings)
   claim every setup in @records { clearings.covers(@records, self, ceilings, setup) }
 
@@ -171,8 +225,8 @@ fn Day.sort(edit self) {
     first = @records[start]
     size = @records[start..].find_where(record => record.slot() != first.slot())
       else (@records.size - start)
-    if first.event == :setup and size > 1 {
-      @records[start..start + size].sort_by(setup => sha256.sha256(@routes.key_at(setup.call)))
+    if first.event.is_start and size > 1 {
+      @records[start..start + size].sort_by(tied => sha256.sha256(@routes.key_at(tied.call)))
     }
 
     start += size
@@ -219,8 +273,7 @@ fn Day.add(edit self, row: Row, line: Int, ceilings: Ceilings) {
 
   call = @routes.position_or_insert(row.call, none)
   if row.event == :setup {
-    route = ceilings.route(row.account, row.trunk)
-      else fail Invalid { line, message: "{trunk_title(row.account, row.trunk)} has no ceiling" }
+    route = route_named(ceilings, row.account, row.trunk, line)
     if @route(call) is some(earlier) and earlier != route {
       fail Invalid { line, message: "call {quoted(row.call)} also has a setup on another trunk" }
     }

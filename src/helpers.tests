@@ -18,6 +18,7 @@ pub fn ceilings_with(options: Settings, rows: [Text]) -> Ceilings {
   ceilings.read(reader_of("account,trunk,ceiling,longest,lost\n{rows.join("\n")}"), options)
 }
 
-pub fn day_of(proposal: Ceilings, rows: [Text]) -> Day {
-  day.read(reader_of("time,switch,event,call,account,trunk\n{rows.join("\n")}"), proposal)
+pub fn day_of(proposal: Ceilings, rows: [Text], carries_over: Bool = false) -> Day {
+  input = reader_of("time,switch,event,call,account,trunk\n{rows.join("\n")}")
+  day.read(input, proposal, carries_over)
 }

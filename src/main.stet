@@ -38,7 +38,7 @@ fn load<T>(file: cli.File?, read: fn(take io.Reader) -> T fails rows.Invalid | i
 fn run(options: Options) {
   settings = Settings { longest: options.longest, lost: options.lost }
   proposal = load(options.ceilings, input => ceilings.read(input, settings))
-  log = load(options.log, input => day.read(input, proposal))
+  log = load(options.log, input => day.read(input, proposal, carries_over: false))
   text = report.text(proposal, log, replay.run(log, proposal))
   io.with_stdout(add => add(text)) catch e {
     fail Failure { exit_code: 3, message: "the report is incomplete: {e}" }

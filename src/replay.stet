@@ -52,11 +52,11 @@ pub fn run(day: Day, ceilings: Ceilings) -> Replay {
 // The record at `position` in the day can be played once `after` records have been.
 data Cue { position: Size, after: Size }
 
-// True if a setup's cue waits for every record before it. Any other waits for just those in
+// True if a start's cue waits for every record before it. Any other waits for just those in
 // earlier slots, since hangups at one instant don't compete, and nor do clearings.
 spec fn is_timely(records: [Record], cue: Cue) -> Bool {
   if not cue.after <= cue.position < records.size { return false }
-  if records[cue.position].event == :setup { return cue.after == cue.position }
+  if records[cue.position].event.is_start { return cue.after == cue.position }
   every other in 0..records.size {
     (other < cue.after) == (records[other].slot() < records[cue.position].slot())
   }
@@ -99,7 +99,7 @@ fn split(day: Day) -> List<List<Cue>> {
     }
 
     if record.slot() != day.records[slot_start].slot() { slot_start = position }
-    after = if record.event == :setup { position } else { slot_start }
+    after = if record.event.is_start { position } else { slot_start }
     scripts[record.switch].push(Cue { position, after })
   }
 
@@ -205,11 +205,12 @@ fn wait_for_turn(cue: Cue) {
   if not has_turn { panic("nothing cancels a replay") }
 }
 
-// Returns none for a clearing, which isn't counted among the log's records.
+// Returns none for a carry-over or a clearing, which isn't counted among the log's records.
 fn play(day: Day, record: Record) -> Outcome? {
   // The record is applied once, to its own call and route, unless its call has no route.
   spec is_routed = day.route(record.call) is not none
-  claim admission.set_up.calls.size == if is_routed and record.event == :setup { 1 } else { 0 }
+  claim admission.set_up.calls.size
+    == if is_routed and record.event is :carry_over | :setup { 1 } else { 0 }
   claim admission.hang_up.calls.size == if is_routed and record.event == :hangup { 1 } else { 0 }
   claim admission.clear.calls.size == if is_routed and record.event == :clearing { 1 } else { 0 }
   claim before admission.set_up(call, route) { call == record.call and day.route(call) == route }
@@ -217,12 +218,13 @@ fn play(day: Day, record: Record) -> Outcome? {
   claim before admission.clear(call, route) { call == record.call and day.route(call) == route }
 
   // Its outcome is what the levels did with it.
-  claim (result is none) == (is_routed and record.event == :clearing)
+  spec is_setup = record.event == :setup
+  claim (result is none) == (is_routed and record.event is :carry_over | :clearing)
   claim (result == :hangup_without_setup) == not is_routed
-  claim (result == :admitted) == admission.set_up returned some(:admitted)
+  claim (result == :admitted) == (is_setup and admission.set_up returned some(:admitted))
   claim (result == :rejected)
-    == admission.set_up returned some(:trunk_full | :account_full | :both_full)
-  claim (result == :repeated_setup) == admission.set_up returned none
+    == (is_setup and admission.set_up returned some(:trunk_full | :account_full | :both_full))
+  claim (result == :repeated_setup) == (is_setup and admission.set_up returned none)
   claim (result == :released) == admission.hang_up returned :released
   claim (result == :early_hangup) == admission.hang_up returned :early
   claim (result == :hangup_of_rejected) == admission.hang_up returned :rejected
@@ -234,6 +236,11 @@ fn play(day: Day, record: Record) -> Outcome? {
     :setup => {
       verdict = admission.set_up(record.call, route) else return :repeated_setup
       if verdict == :admitted { :admitted } else { :rejected }
+    }
+    :carry_over => {
+      // It's judged like a setup, since no count may exceed its ceiling.
+      _ = admission.set_up(record.call, route)
+      none
     }
     :clearing => {
       _ = admission.clear(record.call, route)

@@ -22,12 +22,15 @@ table Call | route: Str  | account: Size | trunk: Size {
 const level_names = ["acme,", "acme,east", "acme,west", "bolt,", "bolt,east"]
 
 type Small = Int where 0 <= it <= 3
-data Entry { second: Small, switch: Small, is_setup: Bool, call: Call }
+
+// A setup always names its trunk, and a hangup does unless `is_blank`.
+data Entry { second: Small, switch: Small, is_setup: Bool, call: Call, is_blank: Bool = false }
 type Entries = List<Entry> where it.size <= 16
 
 fn Entry.row(self) -> Text {
   event = if @is_setup { "setup" } else { "hangup" }
-  "2027-01-06T09:00:0{@second}Z,s{@switch},{event},{@call.name},{@call.route}"
+  names = if @is_blank and not @is_setup { "," } else { @call.route }
+  "2027-01-06T09:00:0{@second}Z,s{@switch},{event},{@call.name},{names}"
 }
 
 fn Call.uses(self, at: Int) -> Bool { at == @account or at == @trunk }
@@ -35,8 +38,12 @@ fn Call.uses(self, at: Int) -> Bool { at == @account or at == @trunk }
 type Short = Int where 1 <= it <= 3
 data Cells { longest: Short? = none, lost: Short? = none }
 
-// The settings that are given as options, and in each row of the ceilings.
-data Given { options: Cells = Cells {}, rows: [Cells; 5] = [Cells {}; 5] }
+// The options, and the settings in each row of the ceilings.
+data Given {
+  options: Cells = Cells {},
+  rows: [Cells; 5] = [Cells {}; 5],
+  carries_over: Bool = false,
+}
 
 fn cell(seconds: Short?) -> Text {
   if seconds is some(number) { "{number}" } else { "" }
@@ -50,6 +57,17 @@ fn first_time(log: [Entry], call: Call, is_setup: Bool) -> Int? {
     .filter(entry => entry.call == call and entry.is_setup == is_setup)
     .map(entry => Int(entry.second))
     .min()
+}
+
+fn is_carried(given: Given, log: [Entry], call: Call) -> Bool {
+  given.carries_over
+    and first_time(log, call, true) is none
+    and log.any(entry => entry.call == call and not entry.is_blank)
+}
+
+// A carried call is up before any second of the log.
+fn start_time(given: Given, log: [Entry], call: Call) -> Int? {
+  if is_carried(given, log, call) { -1 } else { first_time(log, call, true) }
 }
 
 // Returns when a call is cleared if it's admitted, or none if it hangs up or the day ends first.
@@ -77,7 +95,7 @@ fn model(limits: [Small], given: Given, log: [Entry], order: [Call]) -> List<End
   var endings = List.filled(5, Ending { load: 0, peak: 0, verdicts: Map(), cleared: Set() })
   var admitted = List<Call>()
   for call in order {
-    now = first_time(log, call, true) else panic("only calls with setups are ordered")
+    now = start_time(given, log, call) else panic("only calls that start are ordered")
     up = admitted.filter(other => (end_time(given, log, other) else now + 1) > now)
     account_fits = up.count(other => other.account == call.account) < limits[call.account]
     trunk_fits = up.count(other => other.trunk == call.trunk) < limits[call.trunk]
@@ -102,28 +120,32 @@ fn model(limits: [Small], given: Given, log: [Entry], order: [Call]) -> List<End
   endings
 }
 
-// Returns every order of these calls that agrees with the times of their first setups.
-fn orders(log: [Entry], calls: [Call]) -> List<List<Call>> {
-  earliest = calls.filter_map(call => first_time(log, call, true)).min() else return [[]]
-  calls.filter(call => first_time(log, call, true) == earliest).flat_map(first => {
-    orders(log, calls.filter(call => call != first)).map(rest => [first] + rest)
+// Returns every order of these calls that agrees with the times that they start.
+fn orders(given: Given, log: [Entry], calls: [Call]) -> List<List<Call>> {
+  earliest = calls.filter_map(call => start_time(given, log, call)).min() else return [[]]
+  calls.filter(call => start_time(given, log, call) == earliest).flat_map(first => {
+    orders(given, log, calls.filter(call => call != first)).map(rest => [first] + rest)
   })
 }
 
-// Returns the calls that have setups, by time and then by the hex form of their ids' digests.
-fn fair_order(log: [Entry]) -> List<Call> {
+// Returns the calls that start, by time and then by the hex form of their ids' digests.
+fn fair_order(given: Given, log: [Entry]) -> List<Call> {
   Call.all
-    .filter(call => first_time(log, call, true) is not none)
-    .sorted_by(call => (first_time(log, call, true) else 0, codec.hex(sha256.sha256(call.name))))
+    .filter(call => start_time(given, log, call) is not none)
+    .sorted_by(call => (start_time(given, log, call) else 0, codec.hex(sha256.sha256(call.name))))
 }
 
 // Works out what became of one call's records, from their times and its verdict.
 fn model_outcomes(given: Given, log: [Entry], call: Call, verdict: Verdict?) -> List<Outcome> {
   setups = log.count(entry => entry.call == call and entry.is_setup)
   hangups = log.count(entry => entry.call == call and not entry.is_setup)
-  start = first_time(log, call, true) else return List.filled(hangups, Outcome.hangup_without_setup)
-  var outcomes = List.filled(setups - 1, Outcome.repeated_setup)
-  outcomes.push(if verdict == :admitted { :admitted } else { :rejected })
+  start =
+    start_time(given, log, call) else return List.filled(hangups, Outcome.hangup_without_setup)
+  var outcomes = List<Outcome>()
+  if setups > 0 {
+    outcomes.grow_by(setups - 1, :repeated_setup)
+    outcomes.push(if verdict == :admitted { :admitted } else { :rejected })
+  }
 
   end = first_time(log, call, false) else return outcomes
   outcomes.grow_by(hangups - 1, :duplicate_hangup)
@@ -190,7 +212,7 @@ fn check_replay(limits: [Small], log: [Entry], ties: Ties, given: Given = Given 
 
   options = Settings { longest: given.options.longest, lost: given.options.lost }
   log_rows = log.map(entry => entry.row())
-  day = day_of(ceilings_with(options, limit_rows), log_rows)
+  day = day_of(ceilings_with(options, limit_rows), log_rows, given.carries_over)
   with Levels = limits.map(limit => LockedLevel.new(Level.new(limit))) {
     tally = always(
       () => counts_are_right(day, limits),
@@ -200,18 +222,18 @@ fn check_replay(limits: [Small], log: [Entry], ties: Ties, given: Given = Given 
     )
 
     endings = snapshots().map(level => ending_of(level, day))
-    allowed = if ties == :raced { orders(log, Call.all) } else { [fair_order(log)] }
+    allowed = if ties == :raced { orders(given, log, Call.all) } else { [fair_order(given, log)] }
     expect allowed.any(order => model(limits, given, log, order) == endings)
 
     // Each record has one outcome, and each admitted call hung up, was cleared or is still up.
     expect tally.values().sum() == log.size
     still_up = endings[0].load + endings[3].load
     cleared = endings[0].cleared.size + endings[3].cleared.size
-    ended_early = Call.all.count(
-      call => endings[call.trunk].verdicts.get(call.name) == :admitted
-        and (first_time(log, call, false) else 9) <= (first_time(log, call, true) else 0)
+    admitted = Call.all.filter(call => endings[call.trunk].verdicts.get(call.name) == :admitted)
+    ended_early = admitted.count(
+      call => (first_time(log, call, false) else 9) <= (start_time(given, log, call) else 0)
     )
-    expect (tally.get(:admitted) else 0)
+    expect (tally.get(:admitted) else 0) + admitted.count(call => is_carried(given, log, call))
       == (tally.get(:released) else 0) + ended_early + cleared + still_up
 
     outcomes = Call.all.flat_map(call => {
@@ -244,6 +266,30 @@ test "with any settings, any day matches the model, whether or not its ties race
   ties: Ties,
 ) {
   check_replay(limits, log, ties, given)
+}
+
+test "with calls carried over, any day matches the model" (
+  limits: [Small; 5],
+  log: Entries,
+  ties: Ties,
+) {
+  check_replay(limits, log, ties, Given { carries_over: true })
+}
+
+test "carried calls that fill a level, and whose hangups race, match the model" {
+  check_replay(
+    [each(0..=3), each(0..=2), 2, 1, 1],
+    [
+      Entry { second: 1, switch: 0, is_setup: false, call: :a, is_blank: true },
+      Entry { second: 1, switch: 1, is_setup: false, call: :a },
+      Entry { second: 1, switch: 2, is_setup: true, call: :d },
+      Entry { second: 2, switch: 2, is_setup: false, call: :b },
+      Entry { second: 2, switch: 3, is_setup: false, call: :c },
+      Entry { second: 3, switch: 0, is_setup: false, call: :e, is_blank: true },
+    ],
+    :replayed,
+    Given { carries_over: true },
+  )
 }
 
 test "clearings that tie with hangups, setups and the day's end match the model" {
