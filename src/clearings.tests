@@ -5,8 +5,8 @@ import ./time_limits { Settings }
 
 with Fs, Disk, FileInfo, FileControl = FakeDisk.new()
 
-fn clearings_in(options: Settings, log: [Text]) -> List<Text> {
-  day = day_of(ceilings_with(options, ["acme,,9,,", "acme,east,9,,"]), log)
+fn clearings_in(options: Settings, log: [Text], carries_over: Bool = false) -> List<Text> {
+  day = day_of(ceilings_with(options, ["acme,,9,,", "acme,east,9,,"]), log, carries_over)
   expect day.row_count() == log.size
   day.records.filter(record => record.event == :clearing).map(clearing => {
     "{day.call_name(clearing.call)} {day.switch_name(clearing.switch)} {time.format(clearing.time)}"
@@ -39,6 +39,20 @@ test "the longest limit works at either end of time, and no clearing is after th
   ]) == ["first s1 0000-01-08T00:00:00.000Z", "due s1 9999-12-31T23:59:59.000Z"]
 }
 
+test "a carried call's longest runs from the log's earliest record, and lost doesn't apply" {
+  expect clearings_in(
+    Settings { longest: 60, lost: 1 },
+    [
+      "2027-01-06T09:01:00.000000Z,s1,hangup,exact,acme,east",
+      "2027-01-06T09:01:00.000001Z,s1,hangup,over,acme,east",
+      "2027-01-06T09:05:00Z,s1,hangup,early,acme,east",
+      "2027-01-06T09:00:30Z,s1,hangup,early,,",
+      "2027-01-06T09:00:00Z,s1,hangup,unnamed,,",
+    ],
+    carries_over: true,
+  ) == ["over s1 2027-01-06T09:01:00.000Z"]
+}
+
 test "an empty log has no clearings" {
-  expect clearings_in(Settings { longest: 1, lost: 1 }, []).is_empty()
+  expect clearings_in(Settings { longest: 1, lost: 1 }, [], each(false, true)).is_empty()
 }

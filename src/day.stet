@@ -97,24 +97,24 @@ pub fn Day.call_name(self, call: CallId) -> Str { @routes.key_at(call) }
 
 pub fn Day.switch_name(self, switch: Size) -> Str { @switches.key_at(switch) }
 
-// Returns each call's earliest record of this event. In a tie, that's the first in `records`.
-pub fn Day.earliest(self, event: Event) -> List<Record?> {
+// Returns each call's earliest record of these events. In a tie, that's the first in `records`.
+pub fn Day.earliest(self, events: [Event]) -> List<Record?> {
   claim result.size == @routes.size
   claim every call, found in result {
     if found is some(record) {
-      @records.has(record) and record.call == call and record.event == event
+      @records.has(record) and record.call == call and events.has(record.event)
     }
   }
 
   claim every record in @records {
-    if record.event == event {
+    if events.has(record.event) {
       result[record.call] is some(first) and first.time <= record.time
     }
   }
 
   var firsts = List<Record?>.filled(@routes.size, none)
   for record in @records {
-    if record.event != event { continue }
+    if not events.has(record.event) { continue }
     if firsts[record.call] is some(earlier) and earlier.time <= record.time { continue }
     firsts[record.call] = record
   }
@@ -130,7 +130,7 @@ pub fn read(take input: io.Reader, ceilings: Ceilings, carries_over: Bool) -> Da
   // A call has a clearing at its limit if it's due one, and no clearing at any other time.
   claim if succeeds { clearings.are_all_due(result.records, result, ceilings) }
   claim if succeeds {
-    every setup in result.records { clearings.covers(result.records, result, ceilings, setup) }
+    every start in result.records { clearings.covers(result.records, result, ceilings, start) }
   }
 
   // There's one record for each row that was read.
@@ -190,7 +190,7 @@ fn Day.add_clearings(edit self, ceilings: Ceilings) {
   proved require every record in @records { record.event != :clearing }
   claim @row_count() == old @row_count()
   claim clearings.are_all_due(@records, self, ceilings)
-  claim every setup in @records { clearings.covers(@records, self, ceilings, setup) }
+  claim every start in @records { clearings.covers(@records, self, ceilings, start) }
 
   due = clearings.schedule(self, ceilings)
   @as_added = proof_only(@as_added + due)

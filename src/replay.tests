@@ -72,7 +72,12 @@ fn start_time(given: Given, log: [Entry], call: Call) -> Int? {
 
 // Returns when a call is cleared if it's admitted, or none if it hangs up or the day ends first.
 fn clearing_time(given: Given, log: [Entry], call: Call) -> Int? {
-  start = try first_time(log, call, true)
+  start = try if is_carried(given, log, call) {
+    log.map(entry => Int(entry.second)).min()
+  } else {
+    first_time(log, call, true)
+  }
+
   hangup = first_time(log, call, false)
   sources = [given.rows[call.trunk], given.rows[call.account], given.options]
   longest = sources.filter_map(cells => cells.longest).first()
@@ -276,7 +281,7 @@ test "with calls carried over, any day matches the model" (
   check_replay(limits, log, ties, Given { carries_over: true })
 }
 
-test "carried calls that fill a level, and whose hangups race, match the model" {
+test "carried calls that fill a level, run too long or whose hangups race match the model" {
   check_replay(
     [each(0..=3), each(0..=2), 2, 1, 1],
     [
@@ -284,11 +289,11 @@ test "carried calls that fill a level, and whose hangups race, match the model" 
       Entry { second: 1, switch: 1, is_setup: false, call: :a },
       Entry { second: 1, switch: 2, is_setup: true, call: :d },
       Entry { second: 2, switch: 2, is_setup: false, call: :b },
-      Entry { second: 2, switch: 3, is_setup: false, call: :c },
+      Entry { second: 3, switch: 3, is_setup: false, call: :c },
       Entry { second: 3, switch: 0, is_setup: false, call: :e, is_blank: true },
     ],
     :replayed,
-    Given { carries_over: true },
+    Given { options: Cells { longest: each(1, 3) }, carries_over: true },
   )
 }
 

@@ -170,8 +170,8 @@ fn still_up_section(limits: [Limit], day: Day, levels: [Level], shows_clearing: 
 fn cleared_section(limits: [Limit], day: Day, levels: [Level]) -> Text {
   proved require day.is_in_order()
 
-  clearings = day.earliest(:clearing)
-  hangups = day.earliest(:hangup)
+  clearings = day.earliest([:clearing])
+  hangups = day.earliest([:hangup])
   var rows: List<List<Text>> = [call_columns + ["cleared at", "hung up at"]]
   for setup in calls_in(:cleared, day, levels) {
     clearing = clearings[setup.call] else panic("only a clearing clears a call")
