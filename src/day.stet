@@ -124,6 +124,8 @@ pub fn Day.earliest(self, events: [Event]) -> List<Record?> {
 
 pub fn Day.row_count(self) -> Int { @records.count(record => record.event.is_logged) }
 
+pub fn Day.carried_count(self) -> Int { @records.count(record => record.event == :carry_over) }
+
 pub fn read(take input: io.Reader, ceilings: Ceilings, carries_over: Bool) -> Day {
   claim if succeeds { result.is_in_order() }
 

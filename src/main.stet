@@ -1,4 +1,4 @@
-// ceiling-replay [--longest SECONDS] [--lost SECONDS] CEILINGS [LOG]
+// ceiling-replay [--longest SECONDS] [--lost SECONDS] [--carry-over] CEILINGS [LOG]
 import cli
 import io
 import system
@@ -16,6 +16,7 @@ data Options {
   log: cli.File?,     // CSV with time, switch, event, call, account and trunk (default: stdin)
   longest: Seconds?,  // the longest that a call may last, unless its trunk or account says
   lost: Seconds?,     // how long a call with no hangup lasts, unless its trunk or account says
+  carry_over: Bool,   // count a call with no setup as already up, if a hangup names its trunk
 }
 
 Options is cli.Cli {
@@ -38,7 +39,7 @@ fn load<T>(file: cli.File?, read: fn(take io.Reader) -> T fails rows.Invalid | i
 fn run(options: Options) {
   settings = Settings { longest: options.longest, lost: options.lost }
   proposal = load(options.ceilings, input => ceilings.read(input, settings))
-  log = load(options.log, input => day.read(input, proposal, carries_over: false))
+  log = load(options.log, input => day.read(input, proposal, options.carry_over))
   text = report.text(proposal, log, replay.run(log, proposal))
   io.with_stdout(add => add(text)) catch e {
     fail Failure { exit_code: 3, message: "the report is incomplete: {e}" }

@@ -78,9 +78,9 @@ fn CallList.includes(self, state: CallState) -> Bool {
   }
 }
 
-// True if the record is a setup, and its call belongs in the list by its state at its trunk.
+// True if the record is a start, and its call belongs in the list by its state at its trunk.
 spec fn is_in(list: CallList, record: Record, day: Day, levels: [Level]) -> Bool {
-  record.event == :setup
+  record.event.is_start
     and day.route(record.call) is some(route)
     and levels.get(route.trunk) is some(trunk)
     and if list == :cleared {
@@ -90,15 +90,15 @@ spec fn is_in(list: CallList, record: Record, day: Day, levels: [Level]) -> Bool
     }
 }
 
-// Returns the first setup of each call in the list, oldest first.
+// Returns the first start of each call in the list, oldest first.
 fn calls_in(list: CallList, day: Day, levels: [Level]) -> List<Record> {
   proved require day.is_in_order()
 
   // It has every call that belongs in it, each once, and no other.
-  claim every setup in result { day.records.has(setup) and is_in(list, setup, day, levels) }
+  claim every start in result { day.records.has(start) and is_in(list, start, day, levels) }
   claim every record in day.records {
     if is_in(list, record, day, levels) {
-      any setup in result { setup.call == record.call and setup.time <= record.time }
+      any start in result { start.call == record.call and start.time <= record.time }
     }
   }
 
@@ -108,48 +108,49 @@ fn calls_in(list: CallList, day: Day, levels: [Level]) -> List<Record> {
     }
   }
 
-  var setups = List<Record>(), listed = Set<CallId>()
+  var starts = List<Record>(), listed = Set<CallId>()
   for at, record in day.records {
-    invariant every call: CallId { listed.has(call) == setups.any(setup => setup.call == call) }
-    invariant every setup in setups {
-      day.records[..at].has(setup) and is_in(list, setup, day, levels)
+    invariant every call: CallId { listed.has(call) == starts.any(start => start.call == call) }
+    invariant every start in starts {
+      day.records[..at].has(start) and is_in(list, start, day, levels)
     }
 
     invariant every done in day.records[..at] {
       if is_in(list, done, day, levels) {
-        any setup in setups { setup.call == done.call and setup.time <= done.time }
+        any start in starts { start.call == done.call and start.time <= done.time }
       }
     }
 
-    invariant every later in 0..setups.size {
+    invariant every later in 0..starts.size {
       every earlier in 0..later {
-        setups[earlier].call != setups[later].call and setups[earlier].time <= setups[later].time
+        starts[earlier].call != starts[later].call and starts[earlier].time <= starts[later].time
       }
     }
 
-    if record.event != :setup { continue }
+    if not record.event.is_start { continue }
     if not list.includes(levels[route_of(record, day).trunk].state(record.call)) { continue }
     if not listed.add(record.call) { continue }  // This setup is a repeat.
-    setups.push(record)
+    starts.push(record)
   }
 
-  setups
+  starts
 }
 
-fn route_of(setup: Record, day: Day) -> Route {
-  day.route(setup.call) else panic("a setup gives its call a route")
+fn route_of(start: Record, day: Day) -> Route {
+  day.route(start.call) else panic("a start gives its call a route")
 }
 
 const call_columns: List<Text> = ["call", "account", "trunk", "switch", "set up at"]
 
-fn call_row(setup: Record, limits: [Limit], day: Day) -> List<Text> {
-  limit = limits[route_of(setup, day).trunk]
+fn call_row(start: Record, limits: [Limit], day: Day) -> List<Text> {
+  limit = limits[route_of(start, day).trunk]
+  is_carried = start.event == :carry_over
   [
-    cell(day.call_name(setup.call)),
+    cell(day.call_name(start.call)),
     cell(limit.account),
     cell(limit.trunk),
-    cell(day.switch_name(setup.switch)),
-    time.format(setup.time),
+    if is_carried { "unknown" } else { cell(day.switch_name(start.switch)) },
+    if is_carried { "unknown" } else { time.format(start.time) },
   ]
 }
 
@@ -163,7 +164,7 @@ fn still_up_section(limits: [Limit], day: Day, levels: [Level], shows_clearing: 
   proved require day.is_in_order()
 
   var rows: List<List<Text>> = [call_columns]
-  for setup in calls_in(:still_up, day, levels) { rows.push(call_row(setup, limits, day)) }
+  for start in calls_in(:still_up, day, levels) { rows.push(call_row(start, limits, day)) }
   calls_section(if shows_clearing { "Calls still up" } else { "Calls that never hung up" }, rows)
 }
 
@@ -173,15 +174,15 @@ fn cleared_section(limits: [Limit], day: Day, levels: [Level]) -> Text {
   clearings = day.earliest([:clearing])
   hangups = day.earliest([:hangup])
   var rows: List<List<Text>> = [call_columns + ["cleared at", "hung up at"]]
-  for setup in calls_in(:cleared, day, levels) {
-    clearing = clearings[setup.call] else panic("only a clearing clears a call")
-    hung_up_at: Text = if hangups[setup.call] is some(hangup) {
+  for start in calls_in(:cleared, day, levels) {
+    clearing = clearings[start.call] else panic("only a clearing clears a call")
+    hung_up_at: Text = if hangups[start.call] is some(hangup) {
       time.format(hangup.time)
     } else {
       "never"
     }
 
-    rows.push(call_row(setup, limits, day) + [time.format(clearing.time), hung_up_at])
+    rows.push(call_row(start, limits, day) + [time.format(clearing.time), hung_up_at])
   }
 
   calls_section("Calls that were cleared", rows)
@@ -194,6 +195,7 @@ fn records_section(day: Day, tally: Tally, shows_clearing: Bool) -> Text {
     row
   })
 
-  "Switches: {day.switches.size}\nRecords: {day.row_count()}\n"
+  carried: Text = if day.carries_over { "Calls carried over: {day.carried_count()}\n" } else { "" }
+  "Switches: {day.switches.size}\nRecords: {day.row_count()}\n{carried}"
     + unicode.format_table(rows, [:left, :right])
 }
