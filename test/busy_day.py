@@ -19,7 +19,7 @@ def timestamp(ms):
     return (MIDNIGHT + timedelta(milliseconds=ms)).isoformat(timespec="milliseconds") + "Z"
 
 
-def replay(ceilings, records, settings={}):
+def replay(ceilings, records, settings={}, carry_over=False):
     """Returns every row of the report's sections, in order.
 
     A key of `settings` is a setting's name with a trunk, an account or "option".
@@ -36,6 +36,7 @@ def replay(ceilings, records, settings={}):
             file.write(f"{timestamp(ms)},s{switch},{event},{call},{account},{trunk}\n")
 
     options = [f"--{name}={seconds}" for (name, at), seconds in settings.items() if at == "option"]
+    options += ["--carry-over"] if carry_over else []
     command = [os.environ["PROGRAM"], *options, "ceilings.csv", "day.csv"]
     report = subprocess.run(command, check=True, stdout=subprocess.PIPE, text=True).stdout
     table, *lists, counts = (section.splitlines() for section in report.split("\n\n"))
@@ -76,7 +77,7 @@ def limit_ms(settings, trunk, has_hangup):
     return min(applying, default=None)
 
 
-def plain_replay(ceilings, records, settings={}):
+def plain_replay(ceilings, records, settings={}, carry_over=False):
     """Works out the same answer one record at a time, with a timer for each call that's up."""
     load, peak, verdicts, counts = Counter(), Counter(), Counter(), Counter()
     seen, hung_up, up, rows = set(), set(), {}, {}
@@ -92,10 +93,34 @@ def plain_replay(ceilings, records, settings={}):
                 verdicts.update((at, "cleared") for at in up[call])
                 load.subtract(up.pop(call))
 
+    def start(call, trunk, ms, shown):
+        """Returns whether the call is admitted. `shown` is its switch and time in the lists."""
+        seen.add(call)
+        account = (trunk[0], "")
+        trunk_full, account_full = (load[at] == ceilings[at] for at in (trunk, account))
+        verdict = VERDICTS[trunk_full + 2 * account_full]
+        for at in (trunk, account):
+            verdicts[at, verdict] += 1
+            if verdict == "admitted":
+                peak[at] = max(peak[at], load[at] + 1)
+        if verdict == "admitted" and call not in hung_up:
+            up[call] = [trunk, account]
+            rows[call] = [call, *trunk, *shown]
+            load.update(up[call])
+            if limit := limit_ms(settings, trunk, call in has_hangup):
+                heapq.heappush(timers, (ms + limit, call))
+        return verdict == "admitted"
+
+    named = {call: trunk for *_, call, trunk in records if call not in has_setup and all(trunk)}
+    carried = named if carry_over else {}
+    earliest = min(ms for ms, *_ in records)
+    for call in sorted(carried, key=digest):
+        start(call, carried[call], earliest, ["unknown", "unknown"])
+
     for ms, event, switch, call, trunk in sorted(records, key=turn):
         clear_until(ms - 1 if event == "hangup" else ms)
         if event == "hangup":
-            if call not in has_setup:
+            if call not in has_setup and call not in carried:
                 counts["hangups with no setup in the log"] += 1
             elif call in hung_up:
                 counts["hangups that were duplicates"] += 1
@@ -112,28 +137,18 @@ def plain_replay(ceilings, records, settings={}):
             load.subtract(up.pop(call, []))
         elif call in seen:
             counts["setups that were repeats"] += 1
+        elif start(call, trunk, ms, [f"s{switch}", timestamp(ms)]):
+            counts["setups admitted"] += 1
         else:
-            seen.add(call)
-            account = (trunk[0], "")
-            trunk_full, account_full = (load[at] == ceilings[at] for at in (trunk, account))
-            verdict = VERDICTS[trunk_full + 2 * account_full]
-            counts["setups admitted" if verdict == "admitted" else "setups rejected"] += 1
-            for at in (trunk, account):
-                verdicts[at, verdict] += 1
-                if verdict == "admitted":
-                    peak[at] = max(peak[at], load[at] + 1)
-            if verdict == "admitted" and call not in hung_up:
-                up[call] = [trunk, account]
-                rows[call] = [call, *trunk, f"s{switch}", timestamp(ms)]
-                load.update(up[call])
-                if limit := limit_ms(settings, trunk, call in has_hangup):
-                    heapq.heappush(timers, (ms + limit, call))
+            counts["setups rejected"] += 1
     clear_until(max(ms for ms, *_ in records))
 
     # If two counts were equal, the report could swap them unnoticed.
     assert len(set(counts.values())) == (9 if settings else 8), counts
     counts["Switches:"] = len({switch for _, _, switch, _, _ in records})
     counts["Records:"] = len(records)
+    if carry_over:
+        counts["Calls carried over:"] = len(carried)
 
     levels = []
     for at, ceiling in sorted(ceilings.items()):
@@ -182,6 +197,20 @@ def busy_day():
         assert report.cleared == expected.cleared and (len(expected.cleared) > 1000 or not settings)
         assert report.counts == expected.counts, (report.counts, expected.counts)
 
+    # An hour from the middle of the day, in which most hangups name their trunks. More calls are
+    # carried over than some of the ceilings allow.
+    trunk_of = {call: trunk for _, event, _, call, trunk in records if event == "setup"}
+    stretch = [
+        (ms, event, switch, call, trunk_of[call] if rng.random() < 0.9 else trunk)
+        for ms, event, switch, call, trunk in coarse
+        if 46_800_000 <= ms < 50_400_000
+    ]
+    for settings in {}, given:
+        expected = plain_replay(ceilings, stretch, settings, carry_over=True)
+        assert replay(ceilings, stretch, settings, carry_over=True) == expected
+        assert expected.counts["Calls carried over:"] > 400
+        assert sum(row[3] == "unknown" for row in expected.cleared) > 10 or not settings
+
 
 def stampede():
     """Ten thousand switches tie for the same places, and then race to hang up the same call."""
@@ -216,6 +245,29 @@ def mass_clearing():
     assert counts["hangups that released a call"] == 2_500
 
 
+def busy_stretch():
+    """If the calls that were up at its start all fit, a stretch rejects what the whole day does."""
+    rng = random.Random(3)
+    trunks = [("a", "east"), ("a", "west")]
+    ceilings = {("a", ""): 2_500, trunks[0]: 1_300, trunks[1]: 1_400}
+    begin, end = 3_600_000, 4_500_000
+    starts = [rng.randrange(begin) for _ in range(20_000)]
+    starts += [rng.randrange(begin, end) for _ in range(15_000)]
+    records = []
+    for number, start in enumerate(starts):
+        call, trunk, length = f"c{number}", rng.choice(trunks), rng.randrange(1, 360_000)
+        records.append((start, "setup", rng.randrange(20), call, trunk))
+        records.append((start + length, "hangup", rng.randrange(20), call, trunk))
+    stretch = [record for record in records if begin <= record[0] < end]
+
+    def peaks_and_rejections(report):
+        return [(peak, rejected) for _, (_, peak, _, *rejected, _) in report.levels]
+
+    whole = peaks_and_rejections(replay(ceilings, records))
+    assert peaks_and_rejections(replay(ceilings, stretch, carry_over=True)) == whole
+    assert peaks_and_rejections(replay(ceilings, stretch)) != whole
+
+
 def quiet_trunk():
     """Whole seconds leave each trunk about its share of the rejections, however it's logged."""
     rng = random.Random(2)
@@ -242,3 +294,4 @@ busy_day()
 quiet_trunk()
 stampede()
 mass_clearing()
+busy_stretch()
