@@ -22,7 +22,7 @@ pub spec fn is_due(day: Day, ceilings: Ceilings, start: Record, due: Moment) -> 
   start.event.is_start
     and limit_of(day, ceilings, start) is some(seconds)
     and (due - start.time).micros() == seconds * 1_000_000
-    and day.records.any(other => other.event.is_logged and other.time >= due)
+    and day.records.any(other => other.event != :clearing and other.time >= due)
     and not day.records.any(
       other => other.call == start.call and other.event.is_start and other.time < start.time
     )

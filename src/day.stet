@@ -69,6 +69,12 @@ pub type Day {
       and (record.event == :hangup or @routes.value_at(record.call) is not none)
   }
 
+  // A call has a route only if it has a start.
+  claim every call in 0..@routes.size {
+    @routes.value_at(call) is none
+      or @records.any(record => record.call == call and record.event.is_start)
+  }
+
 // True if `first` has to be played before `second`. Starts in the same slot go by the digests of
 // their calls' ids, which favors no switch, trunk or row.
 pub spec fn Day.goes_before(self, first: Record, second: Record) -> Bool {
@@ -84,6 +90,46 @@ pub spec fn Day.is_in_order(self) -> Bool {
   every later in 0..@records.size {
     every earlier in 0..later { not @goes_before(@records[later], @records[earlier]) }
   }
+}
+
+spec fn Day.has(self, call: CallId, event: Event) -> Bool {
+  @records.any(record => record.call == call and record.event == event)
+}
+
+// True if each carry-over is its call's only start, so no call has two, or a setup as well.
+spec fn Day.carries_once(self) -> Bool {
+  every record in @records {
+    record.event != :carry_over
+      or @records.count(other => other.call == record.call and other.event.is_start) == 1
+  }
+}
+
+// True if each carry-over has the time of the log's earliest record.
+spec fn Day.carries_from_earliest(self) -> Bool {
+  every record in @records {
+    record.event != :carry_over
+      or (@records.any(other => other.event.is_logged and other.time == record.time)
+        and @records.all(other => not other.event.is_logged or other.time >= record.time))
+  }
+}
+
+proof fn carried_in_any_order(one: Day, other: Day) {
+  require is_permutation(one.records, other.records)
+  require one.carries_once() and one.carries_from_earliest()
+
+  claim other.carries_once() and other.carries_from_earliest()
+  claim other.carried_count() == one.carried_count() and other.row_count() == one.row_count()
+}
+
+proof fn cleared_in_any_order(one: Day, other: Day, ceilings: Ceilings) {
+  require is_permutation(one.records, other.records) and identical(one.routes, other.routes)
+  require clearings.are_all_due(one.records, one, ceilings)
+  require every start in one.records { clearings.covers(one.records, one, ceilings, start) }
+
+  claim clearings.are_all_due(other.records, other, ceilings)
+  claim every start in other.records { clearings.covers(other.records, other, ceilings, start) }
+
+  clearings.due_by_the_log_alone(one, other, ceilings)
 }
 
 pub fn Day.route(self, call: CallId) -> Route? { @routes.value_at(call) }
@@ -135,11 +181,18 @@ pub fn read(take input: io.Reader, ceilings: Ceilings, carries_over: Bool) -> Da
     every start in result.records { clearings.covers(result.records, result, ceilings, start) }
   }
 
+  // A call is carried over only on request, at most once, and never if it has a setup.
+  claim if succeeds { result.carries_once() and result.carries_from_earliest() }
+  claim if succeeds and not carries_over { result.carried_count() == 0 }
+
   // There's one record for each row that was read.
   claim if succeeds { result.row_count() == rows.decode<Row>.calls.size }
 
   var day = Day { carries_over }, named = List<NamedHangup>()
   rows.for_each<Row>(input, [], (row, line) => {
+    invariant every record in day.records { record.event.is_logged }
+    invariant carries_over or named.is_empty()
+
     day.add(row, line, ceilings)
     if carries_over and day.named_hangup(row, line) is some(hangup) { named.push(hangup) }
   })
@@ -148,12 +201,22 @@ pub fn read(take input: io.Reader, ceilings: Ceilings, carries_over: Bool) -> Da
   day.add_clearings(ceilings)
   spec unsorted = day
   day.sort()
-  proof clearings.due_by_the_log_alone(unsorted, day, ceilings)
+  proof cleared_in_any_order(unsorted, day, ceilings)
+  proof carried_in_any_order(unsorted, day)
   day
 }
 
 // Takes a row that has been added. Returns none if it's already known not to carry its call over.
 fn Day.named_hangup(self, row: Row, line: Int) -> NamedHangup? {
+  claim (result is none)
+    == (row.account == "" or row.trunk == "" or (@routes.get(row.call) else none) is not none)
+  claim if result is some(hangup) {
+    @call_name(hangup.call) == row.call
+      and hangup.account == row.account
+      and hangup.trunk == row.trunk
+      and hangup.line == line
+  }
+
   if row.account.is_empty() or row.trunk.is_empty() { return none }
   call = @routes.position(row.call) else panic("the row has been added")
   if @route(call) is not none { return none }
@@ -162,11 +225,64 @@ fn Day.named_hangup(self, row: Row, line: Int) -> NamedHangup? {
 
 // Gives each of these calls that has no setup a route, and a start at the log's earliest record.
 // A setup may be on any line, so this has to wait until the whole log has been read.
-fn Day.carry_over(edit self, take hangups: List<NamedHangup>, ceilings: Ceilings) {
-  hangups.retain(hangup => @route(hangup.call) is none)
-  if hangups.is_empty() { return }
+fn Day.carry_over(edit self, hangups: [NamedHangup], ceilings: Ceilings) {
+  proved require every record in @records { record.event.is_logged }
+  claim @carries_once() and @carries_from_earliest()
+  claim @row_count() == old @records.size
+  claim if hangups.is_empty() { @carried_count() == 0 }
+
+  // It adds only carry-overs, and only for these calls.
+  claim every record in @records {
+    (old @records).has(record)
+      or (record.event == :carry_over and hangups.any(hangup => hangup.call == record.call))
+  }
+
+  // Each that has no setup is carried over, on the trunk that all of its hangups name.
+  claim if succeeds {
+    every hangup in hangups {
+      (old self).has(hangup.call, :setup)
+        or (@has(hangup.call, :carry_over)
+          and @known_route(hangup.call) is some(route)
+          and leads_to(ceilings.limits, route, hangup.account, hangup.trunk))
+    }
+  }
+
+  // A refusal has the line of such a call's hangup, which names an unknown trunk or a second one.
+  claim if fails Invalid(refusal) {
+    any hangup in hangups {
+      hangup.line == refusal.line
+        and not (old self).has(hangup.call, :setup)
+        and (ceilings.route(hangup.account, hangup.trunk) is none or any other in hangups {
+          other.call == hangup.call
+            and (other.account != hangup.account or other.trunk != hangup.trunk)
+        })
+    }
+  }
+
+  carried = hangups.filter(hangup => @route(hangup.call) is none)
+  if carried.is_empty() { return }
   first = @records.min_by(record => record.time) else panic("each hangup is a record")
-  for hangup in hangups {
+  for at, hangup in carried {
+    invariant @carries_once() and @row_count() == old @records.size
+    invariant every record in old @records { @records.has(record) }
+    invariant every record in @records {
+      (old @records).has(record)
+        or (record.event == :carry_over
+          and record.time == first.time
+          and hangups.any(other => other.call == record.call))
+    }
+
+    invariant every done in carried[..at] {
+      @has(done.call, :carry_over)
+        and @known_route(done.call) is some(route)
+        and leads_to(ceilings.limits, route, done.account, done.trunk)
+    }
+
+    invariant every call: CallId {
+      @known_route(call) == (old self).known_route(call)
+        or carried[..at].any(done => done.call == call)
+    }
+
     route = route_named(ceilings, hangup.account, hangup.trunk, hangup.line)
     if @route(hangup.call) is some(earlier) {
       if earlier == route { continue }
@@ -184,13 +300,19 @@ fn Day.carry_over(edit self, take hangups: List<NamedHangup>, ceilings: Ceilings
 }
 
 fn route_named(ceilings: Ceilings, account: Str, trunk: Str, line: Int) -> Route {
+  claim fails == (ceilings.route(account, trunk) is none)
+  claim if succeeds { result == ceilings.route(account, trunk) }
+  claim if fails Invalid(refusal) { refusal.line == line }
+
   ceilings.route(account, trunk)
     else fail Invalid { line, message: "{trunk_title(account, trunk)} has no ceiling" }
 }
 
 fn Day.add_clearings(edit self, ceilings: Ceilings) {
   proved require every record in @records { record.event != :clearing }
-  claim @row_count() == old @row_count()
+  proved require @carries_once() and @carries_from_earliest()
+  claim @carries_once() and @carries_from_earliest()
+  claim @row_count() == old @row_count() and @carried_count() == old @carried_count()
   claim clearings.are_all_due(@records, self, ceilings)
   claim every start in @records { clearings.covers(@records, self, ceilings, start) }
 
@@ -203,7 +325,7 @@ fn Day.add_clearings(edit self, ceilings: Ceilings) {
 // The sorts are stable, so a call's setups at one instant stay in the log's order.
 fn Day.sort(edit self) {
   claim @is_in_order()
-  claim @records.size == old @records.size and @row_count() == old @row_count()
+  claim is_permutation(@records, old @records)
   claim identical(self, Day { ..old self, records: @records })
 
   @records.sort_by_int(record => record.slot())
