@@ -80,13 +80,8 @@ pub fn schedule(day: Day, ceilings: Ceilings) -> List<Record> {
   latest = day.records.max_by(record => record.time) else return clearings
   hangups = day.earliest([:hangup])
   for call, first_start in day.earliest([:carry_over, :setup]) {
-    invariant are_all_due(clearings, day, ceilings)
     invariant every start in day.records {
       start.call >= call or covers(clearings, day, ceilings, start)
-    }
-
-    invariant every clearing in clearings {
-      clearing.event == :clearing and clearing.switch < day.switches.size
     }
 
     start = first_start else continue

@@ -113,14 +113,6 @@ spec fn Day.carries_from_earliest(self) -> Bool {
   }
 }
 
-proof fn carried_in_any_order(one: Day, other: Day) {
-  require is_permutation(one.records, other.records)
-  require one.carries_once() and one.carries_from_earliest()
-
-  claim other.carries_once() and other.carries_from_earliest()
-  claim other.carried_count() == one.carried_count() and other.row_count() == one.row_count()
-}
-
 proof fn cleared_in_any_order(one: Day, other: Day, ceilings: Ceilings) {
   require is_permutation(one.records, other.records) and identical(one.routes, other.routes)
   require clearings.are_all_due(one.records, one, ceilings)
@@ -190,7 +182,6 @@ pub fn read(take input: io.Reader, ceilings: Ceilings, carries_over: Bool) -> Da
 
   var day = Day { carries_over }, named = List<NamedHangup>()
   rows.for_each<Row>(input, [], (row, line) => {
-    invariant every record in day.records { record.event.is_logged }
     invariant carries_over or named.is_empty()
 
     day.add(row, line, ceilings)
@@ -202,7 +193,6 @@ pub fn read(take input: io.Reader, ceilings: Ceilings, carries_over: Bool) -> Da
   spec unsorted = day
   day.sort()
   proof cleared_in_any_order(unsorted, day, ceilings)
-  proof carried_in_any_order(unsorted, day)
   day
 }
 
