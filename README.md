@@ -82,6 +82,33 @@ lists the calls like this. c4's hangup was lost, while c2's customer would have 
     c4    acme     west   man     2027-01-06T09:03:00.000Z  2027-01-06T09:06:00.000Z  never
     c8    acme     east   man     2027-01-06T09:11:00.000Z  2027-01-06T09:14:00.000Z  never
 
+## Calls that were already up when the log began
+A replay starts with every trunk empty, so a log of just the busy stretch rejects too few setups. The
+missing calls are in it, as hangups with no setup, and `--carry-over` counts them:
+
+    tmp/main --carry-over sample/ceilings.csv stretch.csv
+
+A call is carried over if it has no setup anywhere in the log, and one of its hangups names both an
+account and a trunk. Here c1 is, so east is full when c3 comes:
+
+    time,switch,event,call,account,trunk
+    2027-01-06T13:00:00Z,lon,setup,c2,acme,east
+    2027-01-06T13:01:00Z,lon,setup,c3,acme,east
+    2027-01-06T13:02:00Z,man,hangup,c1,acme,east
+
+A carried call is up just before the log's earliest record, and counts in `admitted` and toward `peak`.
+Its earliest hangup releases it. Its `longest` runs from the log's earliest record, and if it's cleared,
+it's listed first, with `unknown` for its switch and setup time. The report gains a line such as `Calls
+carried over: 1`, and its counts of records, switches and setups leave those calls out. The log is
+refused if a carried call's hangups name a trunk that has no ceiling, or two different trunks.
+
+The option has these limits:
+- **A call that spans the whole log can't be seen,** since it has no record there.
+- **A call whose setup was lost is taken to be carried over,** so it holds a place from the log's start.
+- **Carried calls can't exceed a ceiling.** They take their places in the order of their ids' digests,
+  and one that finds its trunk or account full is rejected. It's counted in the table's `rejected` and
+  in `Calls carried over`, and its hangup is one of a rejected call.
+
 ## Records with the same time
 An earlier time goes first, even by a microsecond. At the same instant, hangups go first, then
 clearings, then setups. So a hangup exactly at its call's limit releases it as usual, and a freed place
@@ -99,12 +126,18 @@ Proved, each for its own step of the replay:
 - **The log.** There's one record for each row that was read. A row's record has exactly its time,
   event, call id and switch, and a setup ties its call to the trunk that it names. A well-formed row is
   refused exactly when it's a setup whose trunk has no ceiling, or whose call has another trunk.
+- **Carried calls.** A call is carried over only with the option, at most once, and never if it has a
+  setup. It starts at the time of the log's earliest record. Of the hangups that were picked out as
+  naming a trunk, each one's call is carried over on that trunk unless it has a setup, and no other call
+  is. This step refuses the log exactly when such a call's hangups name a trunk with no ceiling or two
+  trunks, and gives the line of one of them. From here on, a carry-over is one more record, and is
+  judged like a setup.
 - **Limits.** A call's limit is the shorter of the settings that apply to it, each from its trunk, else
-  its account, else the option. A call gets a clearing at its earliest setup plus its limit, unless it
-  has hung up by then or the log ends sooner. It gets none at any other time. From here on, a clearing
-  is sorted and played as one more record.
-- **Sorting.** The records are sorted by time. At one instant they go hangups, clearings, setups, with
-  the setups by their ids' digests. None is lost, repeated or changed.
+  its account, else the option. A call gets a clearing at its earliest setup, or its carry-over, plus
+  its limit, unless it has hung up by then or the log ends sooner. It gets none at any other time. From
+  here on, a clearing is sorted and played as one more record.
+- **Sorting.** The records are sorted by time. At one instant they go carry-overs, hangups, clearings,
+  setups, with the carry-overs and the setups by their ids' digests. None is lost, repeated or changed.
 - **Splitting.** Each switch gets just its own records, in order. Each record is set to wait for as
   many records as come before it in the day, except that hangups at one instant don't wait for each
   other, and nor do clearings.
@@ -121,9 +154,9 @@ Proved, each for its own step of the replay:
   cleared is never up again, and only one that's up can be cleared.
 - **What became of a record** is what its two levels did with it. Nothing changes a level except
   a replayer that's playing a record.
-- **The calls still up,** or that never hung up, are just those that have a setup in the log and are up
-  at their trunk. **The calls that were cleared** are just those that their trunk cleared. Each is picked
-  once, with its earliest setup, and they're oldest first.
+- **The calls still up,** or that never hung up, are just those that have a setup or a carry-over and are
+  up at their trunk. **The calls that were cleared** are just those that their trunk cleared. Each is
+  picked once, with its earliest setup or its carry-over, and they're oldest first.
 
 Checked at run time: a call's trunk and account agree on what each of its records did.
 
@@ -132,7 +165,9 @@ Only tested:
   its replayer, sharing one count of played records, and waking each replayer so that the replay ends.
   So the whole of "rejected only if full when its turn comes" and of "no call stays up past its limit"
   is tested, by comparing generated days with a simple model. So is getting the same results whatever
-  the order of the rows and their switches, with any settings.
+  the order of the rows and their switches, with any settings, and with or without `--carry-over`.
+- Picking out every hangup that names a trunk as the log is read, and refusing the first line at fault.
+  A generated stretch of a day, whose carried calls all fit, gets the whole day's peaks and rejections.
 - Fairness on coarse times. On a generated day with a busy trunk and a quiet one, cutting the times to
   whole seconds moves each trunk's rejections by less than a tenth.
 - No replayer sees or acts on a call that's counted at just one level, and concurrent setups, hangups
@@ -143,7 +178,7 @@ Only tested:
   ceilings, and starting each level with its own ceiling.
 - Adding up the rejections, the cleared calls and what became of the records, and writing the report.
   Every row of the built program's report is compared with a simple model's, on 250,000 calls without
-  settings and half of them with. Names that differ only in spaces or invisible characters look
-  different in it.
-- The order of listed calls that have the same time, and which switch is listed for a call that has
-  several setups at one instant.
+  settings, half of them with, and an hour of them with `--carry-over`. Names that differ only in spaces
+  or invisible characters look different in it.
+- The order of listed calls that have the same time, with carried calls first, and which switch is
+  listed for a call that has several setups at one instant.
