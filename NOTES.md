@@ -44,9 +44,9 @@
 - The log is refused if a carried call's hangups name a trunk with no ceiling, or two different trunks.
   The refusal gives the first line that does so. That's only known at the log's end, so any other
   mistake in the log is reported first.
-- Each hangup is counted once, as the first of these that fits: it has no setup in the log, it's a
-  duplicate, it's at or before its setup, its call was rejected, its call had been cleared, or it
-  released its call.
+- Each hangup is counted once, as the first of these that fits: its call has no setup and isn't carried
+  over, it's a duplicate, it's at or before its setup, its call was rejected, its call had been cleared,
+  or it released its call.
 - For each of the settings `longest` and `lost`, a call takes its trunk's value, else its account's,
   else the option's. `lost` applies only to a call that has no hangup anywhere in the log. A call's
   limit is the shorter of those that apply, and runs from its earliest setup. A carried call's runs
