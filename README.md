@@ -120,65 +120,65 @@ That favors no switch, trunk or row. **On coarse times, such as whole seconds, i
 calls, but it can't tell which particular call was really turned away.**
 
 ## What's proved, and what's tested
-Proved, each for its own step of the replay:
-- **Ceilings.** There's one for each row that was read, and no account or trunk has two. Looking up a
-  trunk that has a ceiling finds that trunk and the account that owns it. Any other finds nothing.
-- **The log.** There's one record for each row that was read. A row's record has exactly its time,
-  event, call id and switch, and a setup ties its call to the trunk that it names. A well-formed row is
-  refused exactly when it's a setup whose trunk has no ceiling, or whose call has another trunk.
+**Each proof covers one step of the replay. That the steps and the replayers fit together is only
+tested.** So the whole of "a call is rejected only if its trunk or account is full when its turn comes"
+and of "no call stays up past its limit" is tested, though their parts are proved.
+
+Proved:
+- **Ceilings.** Each row gives one ceiling, and no account or trunk has two. A trunk that has a ceiling
+  is always found, along with its own account, and no other trunk is.
+- **The log.** Each row becomes one record, with the row's time, event, call id and switch. A setup ties
+  its call to the trunk that it names. It's refused exactly when that trunk has no ceiling, or the call
+  already has a setup on another trunk.
 - **Carried calls.** A call is carried over only with the option, at most once, and never if it has a
-  setup. It starts at the time of the log's earliest record. Of the hangups that were picked out as
-  naming a trunk, each one's call is carried over on that trunk unless it has a setup, and no other call
-  is. This step refuses the log exactly when such a call's hangups name a trunk with no ceiling or two
-  trunks, and gives the line of one of them. From here on, a carry-over is one more record, and is
-  judged like a setup.
+  setup. It starts at the log's earliest record, and is judged like a setup.
+- **Which calls are carried over.** Finding the hangups that name an account and a trunk is only tested.
+  Of those that were found, each one's call is carried over on that trunk unless it has a setup, and no
+  other call is. The log is refused if a carried call's hangups name a trunk with no ceiling, or two
+  trunks, with the line of one such hangup. No other well-formed hangup is refused.
 - **Limits.** A call's limit is the shorter of the settings that apply to it, each from its trunk, else
-  its account, else the option. A call gets a clearing at its earliest setup, or its carry-over, plus
-  its limit, unless it has hung up by then or the log ends sooner. It gets none at any other time. From
-  here on, a clearing is sorted and played as one more record.
-- **Sorting.** The records are sorted by time. At one instant they go carry-overs, hangups, clearings,
-  setups, with the carry-overs and the setups by their ids' digests. None is lost, repeated or changed.
-- **Splitting.** Each switch gets just its own records, in order. Each record is set to wait for as
-  many records as come before it in the day, except that hangups at one instant don't wait for each
-  other, and nor do clearings.
-- **The day's order.** A replayer plays each of its records once, only after the shared count of played
-  records has reached that number, and adds to the count only afterward. In any order that keeps to
-  those waits, no record is played ahead of one that goes before it by time, event or digest.
+  its account, else the option. It runs from the call's earliest setup, or a carried call's start. The
+  call is due to be cleared at that limit, unless it has hung up by then or the log ends sooner. It's
+  never due at any other time.
+- **Order.** Records and clearings are put in order of time, and none is lost, repeated or changed. At
+  one instant, carried calls go first, then hangups, clearings and setups. Carried calls and setups
+  that tie go by their ids' digests.
+- **Taking turns.** Each record goes to its own switch. A replayer plays each of its records once, and
+  first waits for its turn. If all the replayers do so, the day is played in the order above.
 - **Counts.** Each trunk's and account's count equals the number of calls that it has up. No count or
   peak is above its ceiling, which rests on a check for room that's made on every admission.
-- **Setups.** A verdict is "admitted" exactly when the trunk and the account both said that they had
-  room, and a rejection names just those that said they were full. Both are given that same verdict. A
-  rejected or repeated setup changes no count.
-- **Hangups and clearings.** Each is given to both of its call's levels. At each level, it lowers the
-  count by one if the call is up and changes no count otherwise. A call that has hung up or been
-  cleared is never up again, and only one that's up can be cleared.
-- **What became of a record** is what its two levels did with it. Nothing changes a level except
-  a replayer that's playing a record.
-- **The calls still up,** or that never hung up, are just those that have a setup or a carry-over and are
-  up at their trunk. **The calls that were cleared** are just those that their trunk cleared. Each is
-  picked once, with its earliest setup or its carry-over, and they're oldest first.
+- **Setups.** A call is admitted exactly when its trunk and its account both have room as they're
+  asked. Both record the same answer, and a rejection names just those that were full. A rejected or
+  repeated setup changes no count.
+- **Hangups and clearings.** Each goes to both its call's trunk and its account. It lowers each count by
+  one if the call is up there, and otherwise changes no count. A call that has hung up or been cleared
+  is never up again, and only one that's up can be cleared.
+- **What became of a record,** such as "admitted" or "duplicate", is what its trunk and account did with
+  it. A count changes only when a record, a carried call's start or a clearing is played.
+- **The lists of calls.** The calls still up, or that never hung up, are just those that are up at their
+  trunk. The cleared calls are just those that their trunk cleared. Each is listed once, with its
+  earliest setup if it has one, and they're oldest first.
 
-Checked at run time: a call's trunk and account agree on what each of its records did.
+Checked on every record: a call's trunk and account agree on what the record did.
 
 Only tested:
-- How the replayers fit together, since the proofs follow one at a time. That covers giving each switch
-  its replayer, sharing one count of played records, and waking each replayer so that the replay ends.
-  So the whole of "rejected only if full when its turn comes" and of "no call stays up past its limit"
-  is tested, by comparing generated days with a simple model. So is getting the same results whatever
-  the order of the rows and their switches, with any settings, and with or without `--carry-over`.
-- Picking out every hangup that names a trunk as the log is read, and refusing the first line at fault.
-  A generated stretch of a day, whose carried calls all fit, gets the whole day's peaks and rejections.
+- The replay as a whole, by comparing generated days with a simple model. That includes the replayers
+  sharing one clock, the replay coming to an end, and getting the same results whatever the order of
+  the rows and their switches, with any settings, and with or without `--carry-over`.
+- That a refusal over carried calls gives the first line at fault.
+- That `--carry-over` makes up for the missing start of a day. One generated stretch, with no lost or
+  early records and with carried calls that all fit, gets the whole day's peaks and rejections.
 - Fairness on coarse times. On a generated day with a busy trunk and a quiet one, cutting the times to
   whole seconds moves each trunk's rejections by less than a tenth.
-- No replayer sees or acts on a call that's counted at just one level, and concurrent setups, hangups
-  and clearings match some sequential order. Simulations check both ceilings and both counts at every
-  step. They also race setups that tie, and a clearing with its call's hangups and other calls' setups,
-  which the replay itself never does.
-- Parsing the options, the CSV and its times, handing on each as it was parsed, accepting valid
-  ceilings, and starting each level with its own ceiling.
+- That no replayer ever sees a call counted at its trunk but not its account, or the reverse, and that
+  concurrent setups, hangups and clearings act as if they came one at a time. Simulations check both
+  ceilings and both counts at every step. They also race setups that tie, and a clearing with its
+  call's hangups and other calls' setups, which the replay itself never does.
+- Reading the options, the CSV and its times, passing them on unchanged, accepting valid ceilings, and
+  starting each account and trunk with its own ceiling.
 - Adding up the rejections, the cleared calls and what became of the records, and writing the report.
-  Every row of the built program's report is compared with a simple model's, on 250,000 calls without
-  settings, half of them with, and an hour of them with `--carry-over`. Names that differ only in spaces
-  or invisible characters look different in it.
+  Every row of the built program's report is compared with a simple model's: on 250,000 calls without
+  settings, on half of them with settings, and on an hour of them with `--carry-over`. Names that differ
+  only in spaces or invisible characters look different in it.
 - The order of listed calls that have the same time, with carried calls first, and which switch is
   listed for a call that has several setups at one instant.
