@@ -1059,3 +1059,21 @@ test "a log with no records carries no calls over" with scenarios {
       .contains("\nRecords: 0\nCalls carried over: 0\nsetups admitted ")
   })
 }
+
+test "a quote that's open at its line's end is refused, even if it's closed later" with scenarios {
+  log = """
+    time,switch,event,call,account,trunk,note
+    2027-01-06T13:00:00Z,lon,setup,c1,acme,east,"Bob
+    2027-01-06T13:01:00Z,lon,hangup,c1,acme,east,
+    2027-01-06T13:02:00Z,lon,setup,c2,acme,east,
+    2027-01-06T13:03:00Z,lon,setup,c3,acme,east,Al"
+    """
+  dittos = "account,trunk,ceiling,note\r\nacme,,9,new\r\nacme,east,1,\"\r\nacme,west,1,\"\r\n"
+  with_tool(() => {
+    write_file("log", log)
+    expect run_command("ceilings log") == refusal("log:2: a quote isn't closed")
+    expect run_with_ceilings(dittos) == refusal("ceilings:3: a quote isn't closed")
+    expect run_with_ceilings("\naccount,trunk,ceiling,\"a\nnote\"\nacme,,9,\n")
+      == refusal("ceilings:2: a quote isn't closed")
+  })
+}
