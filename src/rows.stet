@@ -13,6 +13,9 @@ pub fn for_each<T: csv.Csv + Owned>(
   optional: [Str],
   handle: fn(take T, Int) fails Invalid,
 ) {
+  // No line is read as part of an earlier line's row.
+  claim before csv.LineReader.add_line(current, _) { not current.is_mid_row() }
+
   // Extra columns may share a name. `check_header` refuses a repeat of one that's used.
   header_rules = csv.HeaderRules { duplicate_names: :first }
   var reader = csv.named_line_reader_with(csv.Options { header_rules })
