@@ -21,6 +21,7 @@
    calls still up, whatever the order of the rows, and whichever switch each record came from.
 7. No call stays up past its limit, and none is cleared before it.
 8. A call is carried over at most once, and never if it has a setup in the log.
+9. Each line after a header is read as one row, or is blank, or the file is refused.
 
 ## Other rules
 - A call whose hangup has its setup's time counts as having hung up early.

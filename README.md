@@ -29,6 +29,10 @@ argument or a file that can't be read, and 3 if the report can't be written.
 ## Input
 Both files are CSV with a header. Rows and columns may be in any order, and extra columns are ignored.
 
+**A row is one line, so a cell can't hold a line break.** A quote that's still open at the end of its
+line is refused, even in the header or an extra column. A quoted cell may hold commas, doubled quotes
+and a CR with no LF, and lines may end in CR LF.
+
 The ceilings have a row for each trunk, and one with a blank trunk for each account:
 
     account,trunk,ceiling

@@ -102,13 +102,14 @@ test "call ids and switches are compared exactly" with scenarios {
   })
 }
 
-test "a line break inside quotes is compared exactly too" with scenarios {
+test "a CR inside quotes is compared exactly too" with scenarios {
   with_tool(() => {
     report = report_on(
       ["acme,,2", "acme,east,2"],
       [
-        "2027-01-06T09:00:00Z,s,setup,\"a\nb\",acme,east",
-        "2027-01-06T09:00:01Z,s,hangup,\"a\r\nb\",,",
+        "2027-01-06T09:00:00Z,s,setup,\"ab\",acme,east",
+        "2027-01-06T09:00:01Z,s,hangup,\"a\rb\",,",
+        "2027-01-06T09:00:02Z,s,hangup,\"ab\r\",,",
       ],
     )
     expect report.has("Calls that never hung up: 1")
@@ -173,7 +174,7 @@ const name_parts: List<Text> = [
   "a",
   " ",
   "\t",
-  "\n",
+  "\r",
   "\u{a0}",
   "\u{200b}",
   "\u{200e}",

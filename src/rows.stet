@@ -6,8 +6,8 @@ import system
 
 pub data Invalid { line: Int, message: Text }
 
-// Passes each row to `handle`, with the number of the line that it starts on. The header may
-// leave out the `optional` columns.
+// Passes each row to `handle`, with the number of its line. The header may leave out the
+// `optional` columns.
 pub fn for_each<T: csv.Csv + Owned>(
   take input: io.Reader,
   optional: [Str],
@@ -22,7 +22,6 @@ pub fn for_each<T: csv.Csv + Owned>(
   reader.max_row_bytes = system.no_limit
   var has_header = false
 
-  // Each line keeps its ending, since that may be part of a quoted cell.
   var lines = streams.LineReader.new(system.no_limit)
   while next_line(edit lines, edit input) {
     match reader.add_line(lines.line_with_ending()) {
@@ -33,10 +32,11 @@ pub fn for_each<T: csv.Csv + Owned>(
         has_header = true
       }
     }
-  }
 
-  if reader.end() is :invalid(kind) {
-    fail Invalid { line: reader.error_line(), message: "{kind.message()}" }
+    // A row is one line. Otherwise two stray quotes would take the rows between them into a cell.
+    if reader.is_mid_row() {
+      fail Invalid { line: reader.line, message: "{csv.ErrorKind.unclosed_quote.message()}" }
+    }
   }
 
   if not has_header {

@@ -79,3 +79,7 @@ test "each line is one row, or is blank, or is refused" (extra_column: Cell, lin
     expect_lines(:plain, lines.filter(line => line.problem() == ""), ending, last_ending)
   }
 }
+
+test "an open quote is the reason given, even if the next line has a mistake too" {
+  expect_lines(:plain, [:as_extra(:ditto), :as_name(:closing)], "\n", "")
+}
