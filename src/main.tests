@@ -1078,3 +1078,54 @@ test "a quote that's open at its line's end is refused, even if it's closed late
       == refusal("ceilings:2: a quote isn't closed")
   })
 }
+
+test "a column of the ceilings that's nearly a setting is refused" with scenarios {
+  with_tool(() => {
+    expect run_with_ceilings("account,trunk,ceiling,Lost\nacme,,9,\nacme,east,1,60\n")
+      == refusal(`ceilings:1: the column "Lost" should be named lost`)
+    expect run_with_ceilings("account,trunk,ceiling,longest, longest\nacme,,9,,\nacme,east,1,,\n")
+      == refusal(`ceilings:1: the column " longest" should be named longest`)
+    expect run_with_ceilings("\n\nlost\u{a0},account,trunk,ceiling\n60,acme,,9\n")
+      == refusal(`ceilings:3: the column "lost\u{a0}" should be named lost`)
+  })
+}
+
+test "other extra columns, and all of the log's, are ignored" with scenarios {
+  ceilings = """
+    account,trunk,ceiling,lost calls,longest_ever
+    acme,,9,,
+    acme,"east",1,60,30
+    """
+  log: List<Text> = [
+    "time,switch,event,call,account,trunk,Lost",
+    `2027-01-06T13:00:00Z,lon,setup,c1,acme,east,"Bob, Al"`,
+    `2027-01-06T13:01:00Z,lon,hangup,c1,acme,east,"say ""hi"""`,
+    `2027-01-06T13:02:00Z,lon,setup,c2,acme,east,""`,
+    "2027-01-06T13:03:00Z,lon,setup,c3,acme,east,60",
+  ]
+  report = """
+    account  trunk  ceiling  peak  admitted  rejected  trunk full  account full  both full  still up
+    acme     (all)        9     1         2         1           1             0          0         1
+    acme     east         1     1         2         1           1             0          0         1
+
+    Calls that never hung up: 1
+    call  account  trunk  switch  set up at
+    c2    acme     east   lon     2027-01-06T13:02:00.000Z
+
+    Switches: 1
+    Records: 4
+    setups admitted                   2
+    setups rejected                   1
+    setups that were repeats          0
+    hangups that released a call      1
+    hangups at or before their setup  0
+    hangups that were duplicates      0
+    hangups of a rejected call        0
+    hangups with no setup in the log  0
+    """
+  with_tool(() => {
+    write_file("ceilings", ceilings)
+    write_file("log", log.join("\r\n") + "\r\n")
+    expect run_command("ceilings log") == CommandResult { stdout: "{report}\n" }
+  })
+}
