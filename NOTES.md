@@ -69,6 +69,8 @@
   whose account has no ceiling, two ceilings for one trunk or account, a file with no ceilings, a
   header that lacks a required column or repeats one that's used, text that isn't UTF-8, even in an
   extra column, and a setting that isn't a whole number from 1 to 604800, even one that no call takes.
+- A heading that's nearly `longest` or `lost` may have any Unicode white space at its ends, such as a
+  tab or a no-break space. A required column that's missing, or a repeated one, is reported first.
 - Accounts and trunks are reported in order of name, and calls that are still up or were cleared oldest
   first. Those with the same time are in the order of their ids' digests, whatever their accounts.
   Carried calls that were cleared come first, by digest.

@@ -67,6 +67,9 @@ acme's lost calls last two minutes, and calls on its conference trunk may run fo
     acme,,3,,120
     acme,conf,2,3600,
 
+A column of the ceilings that would be `longest` or `lost` but for capitals or white space at its ends,
+such as `Lost`, is refused. That holds even if its cells are blank, or the exact column is there too.
+
 A call's limit is the shorter of the settings that apply to it, and runs from its earliest setup. If
 it's still up then, it's cleared, which frees its place at both levels. It still counts as admitted.
 The day ends at the log's latest record, so a call that's due after that is still up.

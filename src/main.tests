@@ -1087,6 +1087,8 @@ test "a column of the ceilings that's nearly a setting is refused" with scenario
       == refusal(`ceilings:1: the column " longest" should be named longest`)
     expect run_with_ceilings("\n\nlost\u{a0},account,trunk,ceiling\n60,acme,,9\n")
       == refusal(`ceilings:3: the column "lost\u{a0}" should be named lost`)
+    expect run_with_ceilings("Lost,account,trunk,Ceiling\n60,acme,,9\n")
+      == refusal("ceilings:1: the header has no column ceiling")
   })
 }
 

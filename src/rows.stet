@@ -3,11 +3,13 @@ import csv
 import io
 import streams
 import system
+import unicode
+import ./names { quoted }
 
 pub data Invalid { line: Int, message: Text }
 
 // Passes each row to `handle`, with the number of its line. The header may leave out the
-// `optional` columns.
+// `optional` columns, whose names are in lower case.
 pub fn for_each<T: csv.Csv + Owned>(
   take input: io.Reader,
   optional: [Str],
@@ -58,6 +60,14 @@ fn check_header<T: csv.Csv>(names: [Text], optional: [Str], line: Int) {
       }
       0 | 1 => {}
       else => fail Invalid { line, message: "the header has more than one column {column}" }
+    }
+  }
+
+  // A near miss of an optional column would otherwise pass for an extra one, and be ignored.
+  for name in names {
+    wanted = unicode.trim(name).lower_ascii()
+    if name != wanted and optional.has(wanted) {
+      fail Invalid { line, message: "the column {quoted(name)} should be named {wanted}" }
     }
   }
 }
