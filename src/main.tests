@@ -1131,3 +1131,83 @@ test "other extra columns, and all of the log's, are ignored" with scenarios {
     expect run_command("ceilings log") == CommandResult { stdout: "{report}\n" }
   })
 }
+
+test "a long id doesn't widen the other rows of its list" with scenarios {
+  id = "x".repeat(101)
+  ceilings = """
+    account,trunk,ceiling
+    acme,,9
+    acme,east,5
+    """
+  log = """
+    2027-01-06T13:00:00Z,lon,setup,c1,acme,east
+    2027-01-06T13:01:00Z,lon,setup,{id},acme,east
+    2027-01-06T13:02:00Z,man,setup,c3000,acme,east
+    """
+  report = """
+    account  trunk  ceiling  peak  admitted  rejected  trunk full  account full  both full  still up
+    acme     (all)        9     3         3         0           0             0          0         3
+    acme     east         5     3         3         0           0             0          0         3
+
+    Calls that never hung up: 3
+    call   account  trunk  switch  set up at
+    c1     acme     east   lon     2027-01-06T13:00:00.000Z
+    {id}  acme     east   lon     2027-01-06T13:01:00.000Z
+    c3000  acme     east   man     2027-01-06T13:02:00.000Z
+
+    Switches: 2
+    Records: 3
+    setups admitted                   3
+    setups rejected                   0
+    setups that were repeats          0
+    hangups that released a call      0
+    hangups at or before their setup  0
+    hangups that were duplicates      0
+    hangups of a rejected call        0
+    hangups with no setup in the log  0
+    """
+  expect_report("ceilings log", ceilings, log, report)
+}
+
+test "a cell of 100 columns sets its column's width, and one of 101 doesn't" with scenarios {
+  switch = "s".repeat(100)
+  trunk = "w".repeat(101)
+  gap = " ".repeat(100 - "switch".size)
+  ceilings = """
+    account,trunk,ceiling
+    acme,,9
+    acme,east,2
+    acme,{trunk},1
+    """
+  log = """
+    2027-01-06T13:00:00Z,{switch},setup,c1,acme,east
+    2027-01-06T13:01:00Z,lon,setup,c2,acme,{trunk}
+    2027-01-06T13:10:00Z,lon,hangup,c2,acme,{trunk}
+    """
+  report = """
+    account  trunk  ceiling  peak  admitted  rejected  trunk full  account full  both full  cleared  still up
+    acme     (all)        9     1         2         0           0             0          0        2         0
+    acme     east         2     1         1         0           0             0          0        1         0
+    acme     {trunk}        1     1         1         0           0             0          0        1         0
+
+    Calls still up: 0
+
+    Calls that were cleared: 2
+    call  account  trunk  switch{gap}  set up at                 cleared at                hung up at
+    c1    acme     east   {switch}  2027-01-06T13:00:00.000Z  2027-01-06T13:01:00.000Z  never
+    c2    acme     {trunk}  lon   {gap}  2027-01-06T13:01:00.000Z  2027-01-06T13:02:00.000Z  2027-01-06T13:10:00.000Z
+
+    Switches: 2
+    Records: 3
+    setups admitted                   2
+    setups rejected                   0
+    setups that were repeats          0
+    hangups that released a call      0
+    hangups at or before their setup  0
+    hangups that were duplicates      0
+    hangups of a rejected call        0
+    hangups with no setup in the log  0
+    hangups of a cleared call         1
+    """
+  expect_report("--longest 60 ceilings log", ceilings, log, report)
+}
