@@ -1211,3 +1211,70 @@ test "a cell of 100 columns sets its column's width, and one of 101 doesn't" wit
     """
   expect_report("--longest 60 ceilings log", ceilings, log, report)
 }
+
+// A name starts with one of these, so that its width isn't just its count of bytes or characters.
+table NameStart | written: Str | shown: Str | width: Int | quote: Str {
+  plain         | "n"          | "n"        | 1          | ""
+  double_width  | "\u{547c}"   | "\u{547c}" | 2          | ""
+  combining     | "e\u{301}"   | "e\u{301}" | 1          | ""
+  spaced        | " n"         | " n"       | 2          | "\""
+  escaped       | "\t"         | `\u{9}`    | 5          | "\""
+}
+
+type NameWidth = Int where it == 12 or 99 <= it <= 102 or it == 400
+
+data DrawnName { start: NameStart, width: NameWidth }
+data DrawnCall { id: DrawnName, account: DrawnName, trunk: DrawnName, switch: DrawnName }
+
+// Returns the name as it's written and as it's shown. `number` tells it from the others.
+fn DrawnName.texts(self, number: Int) -> (Text, Text) {
+  rest = number.zero_pad(@width - @start.width - 2 * @start.quote.size)
+  ("{@start.written}{rest}", "{@start.quote}{@start.shown}{rest}{@start.quote}")
+}
+
+// Checks a table's padding and returns its rows. The columns from `first_number` on go right.
+fn expect_padded(lines: [Str], first_number: Int) -> List<List<Text>> {
+  rows = lines.map(line => {
+    line.split_text("  ").filter(part => not part.is_blank()).map(part => "{part.trim()}")
+  })
+
+  for at, row in rows {
+    var padded = List<Text>()
+    for column, cell in row {
+      widths = rows.map(other => unicode.display_width(other[column]))
+      width = widths.filter(each => each <= 100).max() else panic("the heading is short")
+      gap = " ".repeat(max(width - widths[at], 0))
+      padded.push(if column < first_number { cell + gap } else { gap + cell })
+    }
+
+    expect lines[at] == padded.join("  ").trim_end()
+  }
+
+  rows
+}
+
+test "each name is shown whole, and pads other rows only if it's at most 100 wide" (
+  calls: [DrawnCall; 3],
+  are_cleared: Bool,
+) with scenarios {
+  var ceiling_rows = List<Text>(), log_rows = List<Text>(), shown = List<List<Text>>()
+  for at, call in calls {
+    names = [call.id, call.account, call.trunk, call.switch].map(name => name.texts(at))
+    [id, account, trunk, switch] = names.map(name => name.0) else panic("there are four")
+    ceiling_rows.extend(["{account},,1", "{account},{trunk},1"])
+    log_rows.push("2027-01-06T09:00:0{at}Z,{switch},setup,{id},{account},{trunk}")
+    shown.push(names.map(name => name.1))
+  }
+
+  with_tool(() => {
+    write_file("ceilings", "account,trunk,ceiling\n{ceiling_rows.join("\n")}")
+    log = "{log_header}{log_rows.join("\n")}\n2027-01-06T10:00:00Z,s,hangup,other,,"
+    report = run_command(if are_cleared { "--lost 60 ceilings" } else { "ceilings" }, input: log)
+    sections = report.stdout.split_text("\n\n").list()
+    levels = expect_padded(sections[0].lines(), first_number: 2)
+    expect shown.all(names => levels.any(row => row[..2] == names[1..3]))
+
+    list = sections[if are_cleared { 2 } else { 1 }].lines()[1..]
+    expect expect_padded(list, first_number: 7)[1..].map(row => copy row[..4]) == shown
+  })
+}
