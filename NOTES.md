@@ -22,6 +22,7 @@
 7. No call stays up past its limit, and none is cleared before it.
 8. A call is carried over at most once, and never if it has a setup in the log.
 9. Each line after a header is read as one row, or is blank, or the file is refused.
+10. No name or id is ever cut short.
 
 ## Other rules
 - A call whose hangup has its setup's time counts as having hung up early.

@@ -26,6 +26,9 @@ of what became of the records ([sample/report.txt](sample/report.txt)):
 ceiling to raise. The exit code is 1 for a mistake in an input, whose line is named, 2 for a wrong
 argument or a file that can't be read, and 3 if the report can't be written.
 
+Names and ids are always written whole. A cell that's shown wider than 100 columns, with any quotes and
+escapes, doesn't widen its column. It just pushes the rest of its own row to the right.
+
 ## Input
 Both files are CSV with a header. Rows and columns may be in any order, and extra columns are ignored.
 

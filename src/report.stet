@@ -7,6 +7,7 @@ import ./day { Day, Record }
 import ./level { CallId, CallState, Level, Verdict }
 import ./names { all_trunks, cell }
 import ./replay { Outcome, Replay, Tally }
+import ./tables
 
 pub fn text(ceilings: Ceilings, day: Day, replay: Replay) -> Text {
   proved require day.is_in_order()
@@ -34,10 +35,7 @@ fn levels_section(limits: [Limit], levels: [Level], shows_clearing: Bool) -> Tex
 
   var rows: List<List<Text>> = [columns]
   for at, limit in limits { rows.push(level_row(limit, levels[at], shows_clearing)) }
-  unicode.format_table(
-    rows,
-    List.filled(2, Align.left) + List.filled(columns.size - 2, Align.right),
-  )
+  tables.format(rows, List.filled(2, Align.left) + List.filled(columns.size - 2, Align.right))
 }
 
 fn level_row(limit: Limit, level: Level, shows_clearing: Bool) -> List<Text> {
@@ -157,7 +155,8 @@ fn call_row(start: Record, limits: [Limit], day: Day) -> List<Text> {
 // The first row names the columns, and is left out if it's the only one.
 fn calls_section(title: Str, rows: [List<Text>]) -> Text {
   heading = "{title}: {rows.size - 1}\n"
-  if rows.size == 1 { heading } else { heading + unicode.format_table(rows, []) }
+  if rows.size == 1 { return heading }
+  heading + tables.format(rows, List.filled(rows[0].size, Align.left))
 }
 
 fn still_up_section(limits: [Limit], day: Day, levels: [Level], shows_clearing: Bool) -> Text {
@@ -197,5 +196,5 @@ fn records_section(day: Day, tally: Tally, shows_clearing: Bool) -> Text {
 
   carried: Text = if day.carries_over { "Calls carried over: {day.carried_count()}\n" } else { "" }
   "Switches: {day.switches.size}\nRecords: {day.row_count()}\n{carried}"
-    + unicode.format_table(rows, [:left, :right])
+    + tables.format(rows, [:left, :right])
 }
