@@ -1,12 +1,7 @@
 # Notes
 
 ## Open questions
-- **What should happen to carried calls that don't fit a proposed ceiling?** The ticket has every
-  carried call up and admitted, but SPEC.md says that no count ever exceeds its ceiling. For now the
-  ceiling wins: carried calls are judged in the order of their ids' digests, and one that finds its
-  trunk or account full is rejected. It's counted in the table's `rejected` and in "Calls carried
-  over", but not in "setups rejected". Should the report count these on a line of their own, or should
-  such a log be refused?
+None.
 
 ## Rules that must always hold
 1. No trunk and no account ever has more calls up than its ceiling, even with carried calls.
@@ -43,6 +38,9 @@
 - Carried calls take their places before the log's earliest record, even if that's one of their
   hangups. Their hangups are counted like those of a call that was set up earlier. They add nothing to
   the counts of records, switches or setups.
+- Carried calls are judged in the order of their ids' digests, and one that finds its trunk or account
+  full is rejected. The log isn't refused for that, and the report has no line for such calls. They're
+  counted in the table's `rejected` and in "Calls carried over", but not in "setups rejected".
 - The log is refused if a carried call's hangups name a trunk with no ceiling, or two different trunks.
   The refusal gives the first line that does so. That's only known at the log's end, so any other
   mistake in the log is reported first.

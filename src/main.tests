@@ -1278,3 +1278,38 @@ test "each name is shown whole, and pads other rows only if it's at most 100 wid
     expect expect_padded(list, first_number: 7)[1..].map(row => copy row[..4]) == shown
   })
 }
+
+test "a carried call that doesn't fit gets no refusal and no line of its own" with scenarios {
+  ceilings = """
+    account,trunk,ceiling
+    acme,,9
+    acme,east,1
+    """
+  log = """
+    2027-01-06T13:00:00Z,lon,hangup,c4,acme,east
+    2027-01-06T13:05:00Z,lon,setup,c1,acme,east
+    2027-01-06T13:10:00Z,lon,hangup,c6,acme,east
+    """
+  report = """
+    account  trunk  ceiling  peak  admitted  rejected  trunk full  account full  both full  still up
+    acme     (all)        9     1         2         1           1             0          0         1
+    acme     east         1     1         2         1           1             0          0         1
+
+    Calls that never hung up: 1
+    call  account  trunk  switch  set up at
+    c1    acme     east   lon     2027-01-06T13:05:00.000Z
+
+    Switches: 1
+    Records: 3
+    Calls carried over: 2
+    setups admitted                   1
+    setups rejected                   0
+    setups that were repeats          0
+    hangups that released a call      1
+    hangups at or before their setup  0
+    hangups that were duplicates      0
+    hangups of a rejected call        1
+    hangups with no setup in the log  0
+    """
+  expect_report("--carry-over ceilings log", ceilings, log, report)
+}
