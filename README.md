@@ -60,10 +60,15 @@ all of them cleared, and so listed, they took 60 s and 9 GB.
 A call with no hangup holds its place all day, unless one of these settings gives it a limit:
 - `longest` is the longest that any call may last.
 - `lost` is how long a call is taken to last if it has no hangup anywhere in the log. **It's only an
-  estimate, and is best set to a typical call's length.**
+  estimate, and is best set to a typical call's length on a whole day's log.**
 
-Each is a whole number of seconds from 1 to 604800, given as an option or in an optional column of the
-ceilings. For each setting, a call takes its trunk's value, else its account's, else the option's. Here
+**Leave `lost` off for a short stretch,** both as an option and in the ceilings. The log can't tell a
+lost hangup from one that's past its end, so calls that were really still up are cleared, which can undo
+`--carry-over`. One day that lost no record rejected 170 setups from 13:00 to 13:15. That stretch alone
+rejected 156 with `--carry-over`, but only 94 with `--lost 180` too.
+
+Each setting is a whole number of seconds from 1 to 604800, given as an option or in an optional column
+of the ceilings. For each, a call takes its trunk's value, else its account's, else the option's. Here
 acme's lost calls last two minutes, and calls on its conference trunk may run for an hour:
 
     account,trunk,ceiling,longest,lost

@@ -1313,3 +1313,23 @@ test "a carried call that doesn't fit gets no refusal and no line of its own" wi
     """
   expect_report("--carry-over ceilings log", ceilings, log, report)
 }
+
+// Returns how many calls are rejected by a trunk with a ceiling of 1.
+fn rejected_with(options: Str, log_rows: [Text]) -> Int? {
+  write_file("ceilings", "account,trunk,ceiling\nacme,,9\nacme,east,1")
+  report = run_command("ceilings {options}", input: log_header + log_rows.join("\n")).stdout
+  report.lines()[2].words().list()[5].to_int()
+}
+
+test "lost clears a call whose hangup is past the end of a stretch" with scenarios {
+  day: List<Text> = [
+    "2027-01-06T13:00:00Z,lon,setup,c1,acme,east",
+    "2027-01-06T13:05:00Z,lon,setup,c2,acme,east",
+    "2027-01-06T13:20:00Z,lon,hangup,c1,acme,east",
+  ]
+  with_tool(() => {
+    expect rejected_with("--lost 180", day) == 1
+    expect rejected_with("--carry-over", day[..2]) == 1
+    expect rejected_with("--carry-over --lost 180", day[..2]) == 0
+  })
+}
