@@ -119,7 +119,13 @@ refused if a carried call's hangups name a trunk that has no ceiling, or two dif
 
 The option has these limits:
 - **A call that spans the whole log can't be seen,** since it has no record there.
-- **A call whose setup was lost is taken to be carried over,** so it holds a place from the log's start.
+- **It's for short stretches, and can invent congestion on a long log.** A call whose setup was lost is
+  taken to be carried over, so it holds a place from the log's start until its hangup, even hours later.
+  A day of 20,000 calls on a trunk of 80, with about one setup in 200 lost, peaked at 68 and rejected
+  nothing. With the option, it rejected 4,969 setups.
+- **A setup past the log's end counts as lost.** If its hangup came early and is in the log, the call is
+  carried over.
+- **A duplicate of a hangup from before the log can carry its call over,** though the call had ended.
 - **Carried calls can't exceed a ceiling.** They take their places in the order of their ids' digests,
   and one that finds its trunk or account full is rejected. It's counted in the table's `rejected` and
   in `Calls carried over`, and its hangup is one of a rejected call.

@@ -1333,3 +1333,23 @@ test "lost clears a call whose hangup is past the end of a stretch" with scenari
     expect rejected_with("--carry-over --lost 180", day[..2]) == 0
   })
 }
+
+test "a call is carried over if a cut leaves just its early or duplicate hangup" with scenarios {
+  early: List<Text> = [
+    "2027-01-06T13:00:00Z,lon,setup,c1,acme,east",
+    "2027-01-06T13:01:00Z,lon,hangup,c1,acme,east",
+    "2027-01-06T13:14:59Z,lon,hangup,c9,acme,east",
+    "2027-01-06T13:15:01Z,lon,setup,c9,acme,east",
+  ]
+  duplicate: List<Text> = [
+    "2027-01-06T12:59:59Z,lon,hangup,c0,acme,east",
+    "2027-01-06T13:00:00Z,lon,setup,c1,acme,east",
+    "2027-01-06T13:00:02Z,lon,hangup,c0,acme,east",
+  ]
+  with_tool(() => {
+    expect rejected_with("--carry-over", early) == 0
+    expect rejected_with("--carry-over", early[..3]) == 1
+    expect rejected_with("--carry-over", duplicate) == 0
+    expect rejected_with("--carry-over", duplicate[1..]) == 1
+  })
+}
