@@ -30,7 +30,8 @@ Names and ids are always written whole. A cell that's shown wider than 100 colum
 escapes, doesn't widen its column. It just pushes the rest of its own row to the right.
 
 ## Input
-Both files are CSV with a header. Rows and columns may be in any order, and extra columns are ignored.
+Both files are CSV with a header. Rows and columns may be in any order, and extra columns are ignored,
+unless one in the ceilings is nearly the name of a setting (see below).
 
 **A row is one line, so a cell can't hold a line break.** A quote that's still open at the end of its
 line is refused, even in the header or an extra column. A quoted cell may hold commas, doubled quotes
@@ -146,6 +147,7 @@ tested.** So the whole of "a call is rejected only if its trunk or account is fu
 and of "no call stays up past its limit" is tested, though their parts are proved.
 
 Proved:
+- **Lines.** In both files, a quote that's open at the end of a line never takes in the next line.
 - **Ceilings.** Each row gives one ceiling, and no account or trunk has two. A trunk that has a ceiling
   is always found, along with its own account, and no other trunk is.
 - **The log.** Each row becomes one record, with the row's time, event, call id and switch. A setup ties
@@ -195,6 +197,11 @@ Only tested:
   concurrent setups, hangups and clearings act as if they came one at a time. Simulations check both
   ceilings and both counts at every step. They also race setups that tie, and a clearing with its
   call's hangups and other calls' setups, which the replay itself never does.
+- That each line after a header is one row, or is blank, or the file is refused with that line's number,
+  on generated files with good and bad quoting.
+- That a column that's nearly `longest` or `lost` is refused, on generated capitals and white space.
+- That names and ids are written whole, and that no cell of over 100 columns widens another row, on
+  generated names on both sides of that width.
 - Reading the options, the CSV and its times, passing them on unchanged, accepting valid ceilings, and
   starting each account and trunk with its own ceiling.
 - Adding up the rejections, the cleared calls and what became of the records, and writing the report.
