@@ -2,79 +2,126 @@
 import unicode
 import server/scenarios { CommandResult, run_command, start_command, write_file }
 
-const sample_ceilings: [u8] = embed "../sample/ceilings.csv"
-const sample_log: [u8] = embed "../sample/day.csv"
-const sample_report: [u8] = embed "../sample/report.txt"
-const log_header = "time,switch,event,call,account,trunk\n"
+with scenarios
 
-fn with_tool(scene: fn()) {
+pub const sample_ceilings: Str = embed "../sample/ceilings.csv"
+pub const sample_log: Str = embed "../sample/day.csv"
+pub const sample_report: Str = embed "../sample/report.txt"
+pub const log_header = "time,switch,event,call,account,trunk\n"
+
+pub fn ceilings_file(rows: [Text]) -> Text { "account,trunk,ceiling\n{rows.join("\n")}" }
+
+pub fn log_file(rows: [Text]) -> Text { log_header + rows.join("\n") }
+
+fn with_files(ceilings: Str, log: Str, scene: fn()) {
   scenarios.run(main, autostart: false, () => {
-    write_file("ceilings", sample_ceilings)
-    write_file("log", sample_log)
+    write_file("ceilings", ceilings)
+    write_file("log", log)
     scene()
   })
 }
 
-fn refusal(message: Str) -> CommandResult {
+// Runs the tool on files that are named "ceilings" and "log". If the arguments don't name the log,
+// it's given on standard input.
+pub fn run_tool(
+  ceilings: Str,
+  log: Str = log_header,
+  arguments: Str = "ceilings log",
+) -> CommandResult {
+  input = if arguments.words().has("log") { "" } else { log }
+  var result = CommandResult {}
+  with_files(ceilings, log, () => { result = run_command(arguments, input) })
+  result
+}
+
+pub fn refusal(message: Str) -> CommandResult {
   CommandResult { exit_code: 1, stderr: "ceiling-replay: {message}\n" }
 }
 
-fn exact_report_on(ceiling_rows: [Text], log_rows: [Text]) -> Text {
-  write_file("ceilings", "account,trunk,ceiling\n{ceiling_rows.join("\n")}")
-  result = run_command("ceilings", input: log_header + log_rows.join("\n"))
-  expect result.exit_code == 0 and result.stderr == ""
-  result.stdout
+// Checks the whole report, which is given without its last line break. The log has no header.
+pub fn expect_report(ceilings: Str, log: Str, report: Str, arguments: Str = "ceilings log") {
+  expect run_tool(ceilings, log_header + log, arguments) == CommandResult { stdout: "{report}\n" }
 }
+
+// The lines of one table. Only a list of calls has a title, and an empty one has no headings.
+pub data Section { title: Text = "", headings: Text = "", rows: List<Text> = [] }
+
+// `cleared` is blank if the report has no such list.
+pub data Report { levels: Section, still_up: Section, cleared: Section, counts: List<Text> }
+
+// Checks that the run succeeded, and splits its report into sections.
+pub fn Report.of(result: CommandResult) -> Report {
+  expect result.exit_code == 0 and result.stderr == ""
+  sections = result.stdout.split_text("\n\n").map(text => text.lines().map(line => "{line}"))
+  match sections {
+    [levels, still_up, counts] => Report {
+      levels: table_of(levels),
+      still_up: list_of(still_up),
+      cleared: Section {},
+      counts,
+    }
+    [levels, still_up, cleared, counts] => Report {
+      levels: table_of(levels),
+      still_up: list_of(still_up),
+      cleared: list_of(cleared),
+      counts,
+    }
+    else => panic("a report has three or four sections")
+  }
+}
+
+fn table_of(lines: [Text]) -> Section {
+  headings = lines.first() else return Section {}
+  Section { headings, rows: copy lines[1..] }
+}
+
+fn list_of(lines: [Text]) -> Section { Section { ..table_of(lines[1..]), title: lines[0] } }
 
 // Returns the report on these rows, with just one space between its columns.
-fn report_on(ceiling_rows: [Text], log_rows: [Text]) -> List<Text> {
-  exact_report_on(ceiling_rows, log_rows).lines().map(line => line.words().list().join(" "))
+pub fn report_on(
+  ceiling_rows: [Text],
+  log_rows: [Text],
+  arguments: Str = "ceilings log",
+) -> Report {
+  result = run_tool(ceilings_file(ceiling_rows), log_file(log_rows), arguments)
+  lines = result.stdout.lines().map(line => line.words().list().join(" "))
+  Report.of(CommandResult { ..result, stdout: lines.join("\n") })
 }
 
-fn run_with_ceilings(text: Str) -> CommandResult {
-  write_file("ceilings", text)
-  run_command("ceilings", input: log_header)
+// Returns the list that `report_on` should give for these calls.
+pub fn never_hung_up(take rows: List<Text>) -> Section {
+  title = "Calls that never hung up: {rows.size}"
+  Section { title, headings: "call account trunk switch set up at", rows }
 }
 
-test "the sample day, from a file or from standard input" with scenarios {
-  with_tool(() => {
-    expected = CommandResult { stdout: sample_report.utf8_lossy() }
-    expect run_command("ceilings log") == expected
-    expect run_command("ceilings", input: sample_log.utf8_lossy()) == expected
-  })
+test "the sample day, from a file or from standard input" {
+  arguments = each("ceilings log", "ceilings")
+  expect run_tool(sample_ceilings, sample_log, arguments) == CommandResult { stdout: sample_report }
 }
 
 // Reverses the order of the rows and of the columns, and adds a column at each end.
-fn rearranged(file: [u8]) -> Text {
-  text = file.utf8_lossy()
-  lines = text.lines().map(line => line.split(',').list().reversed().join(","))
+fn rearranged(file: Str) -> Text {
+  lines = file.lines().map(line => line.split(',').list().reversed().join(","))
   rows = lines[1..].reversed().map(row => "7,{row},\"one, \"\"two\"\"\"")
   "region,{lines[0]},note\n{rows.join("\n")}"
 }
 
-test "rows and columns may be in any order, and extra columns are ignored" with scenarios {
-  with_tool(() => {
-    write_file("ceilings", rearranged(sample_ceilings))
-    write_file("log", rearranged(sample_log))
-    expect run_command("ceilings log") == CommandResult { stdout: sample_report.utf8_lossy() }
-  })
+test "rows and columns may be in any order, and extra columns are ignored" {
+  expect run_tool(rearranged(sample_ceilings), rearranged(sample_log))
+    == CommandResult { stdout: sample_report }
 }
 
-test "extra columns may share a name, but one that's used may not" with scenarios {
-  with_tool(() => {
-    expect run_with_ceilings("note,account,trunk,note,ceiling\nx,acme,,y,2\n")
-      == run_with_ceilings("account,trunk,ceiling\nacme,,2\n")
-    expect run_with_ceilings("account,ceiling,trunk,ceiling\nacme,1,,2\n")
-      == refusal("ceilings:1: the header has more than one column ceiling")
-  })
+test "extra columns may share a name, but one that's used may not" {
+  expect run_tool("note,account,trunk,note,ceiling\nx,acme,,y,2\n")
+    == run_tool("account,trunk,ceiling\nacme,,2\n")
+  expect run_tool("account,ceiling,trunk,ceiling\nacme,1,,2\n")
+    == refusal("ceilings:1: the header has more than one column ceiling")
 }
 
-test "a file may have a byte-order mark, CR LF and blank lines" with scenarios {
-  with_tool(() => {
-    write_file("ceilings", "\u{feff}{sample_ceilings.utf8_lossy().replace("\n", "\r\n")}")
-    write_file("log", "\u{feff}{sample_log.utf8_lossy().replace("\n", "\r\n\r\n")}")
-    expect run_command("ceilings log") == CommandResult { stdout: sample_report.utf8_lossy() }
-  })
+test "a file may have a byte-order mark, CR LF and blank lines" {
+  ceilings = "\u{feff}{sample_ceilings.replace("\n", "\r\n")}"
+  log = "\u{feff}{sample_log.replace("\n", "\r\n\r\n")}"
+  expect run_tool(ceilings, log) == CommandResult { stdout: sample_report }
 }
 
 // Each pair would be one name if it were trimmed, folded, normalized or read as a number.
@@ -87,86 +134,74 @@ const lookalikes: List<(Text, Text)> = [
   ("\u{e9}", "e\u{301}"),
 ]
 
-test "call ids and switches are compared exactly" with scenarios {
+test "call ids and switches are compared exactly" {
   (one, other) = each(lookalikes)
-  with_tool(() => {
-    report = report_on(
-      ["acme,,2", "acme,east,2"],
-      [
-        "2027-01-06T09:00:00Z,{one},setup,{one},acme,east",
-        "2027-01-06T09:00:01Z,{other},hangup,{other},,",
-      ],
-    )
-    expect report.has("Calls that never hung up: 1") and report.has("Switches: 2")
-    expect report.has("hangups with no setup in the log 1")
-  })
+  report = report_on(
+    ["acme,,2", "acme,east,2"],
+    [
+      "2027-01-06T09:00:00Z,{one},setup,{one},acme,east",
+      "2027-01-06T09:00:01Z,{other},hangup,{other},,",
+    ],
+  )
+  expect report.still_up.title == "Calls that never hung up: 1" and report.counts.has("Switches: 2")
+  expect report.counts.has("hangups with no setup in the log 1")
 }
 
-test "a CR inside quotes is compared exactly too" with scenarios {
-  with_tool(() => {
-    report = report_on(
-      ["acme,,2", "acme,east,2"],
-      [
-        "2027-01-06T09:00:00Z,s,setup,\"ab\",acme,east",
-        "2027-01-06T09:00:01Z,s,hangup,\"a\rb\",,",
-        "2027-01-06T09:00:02Z,s,hangup,\"ab\r\",,",
-      ],
-    )
-    expect report.has("Calls that never hung up: 1")
-  })
+test "a CR inside quotes is compared exactly too" {
+  report = report_on(
+    ["acme,,2", "acme,east,2"],
+    [
+      "2027-01-06T09:00:00Z,s,setup,\"ab\",acme,east",
+      "2027-01-06T09:00:01Z,s,hangup,\"a\rb\",,",
+      "2027-01-06T09:00:02Z,s,hangup,\"ab\r\",,",
+    ],
+  )
+  expect report.still_up.title == "Calls that never hung up: 1"
 }
 
-test "accounts and trunks are compared exactly" with scenarios {
+test "accounts and trunks are compared exactly" {
   (one, other) = each(lookalikes)
-  with_tool(() => {
-    write_file("ceilings", "account,trunk,ceiling\n{one},,1\n{one},{one},1")
-    for (account, trunk) in [(one, other), (other, one)] {
-      expect run_command(
-        "ceilings",
-        input: "{log_header}2027-01-06T09:00:00Z,s,setup,c,{account},{trunk}",
-      ) == refusal("standard input:2: trunk \"{trunk}\" of account \"{account}\" has no ceiling")
-    }
+  for (account, trunk) in [(one, other), (other, one)] {
+    expect run_tool(
+      ceilings_file(["{one},,1", "{one},{one},1"]),
+      log_file(["2027-01-06T09:00:00Z,s,setup,c,{account},{trunk}"]),
+    ) == refusal("log:2: trunk \"{trunk}\" of account \"{account}\" has no ceiling")
+  }
 
-    expect run_with_ceilings("account,trunk,ceiling\n{one},,1\n{other},east,1")
-      == refusal("ceilings:3: account \"{other}\" needs a ceiling too, in a row with a blank trunk")
+  expect run_tool("account,trunk,ceiling\n{one},,1\n{other},east,1")
+    == refusal("ceilings:3: account \"{other}\" needs a ceiling too, in a row with a blank trunk")
 
-    // Only the last of these trunks has room.
-    report = report_on(
-      ["{one},,0", "{one},{other},0", "{other},,1", "{other},{one},0", "{other},{other},1"],
-      ["2027-01-06T09:00:00Z,s,setup,c,\"{other}\",\"{other}\""],
-    )
-    expect report.has("setups admitted 1")
-  })
+  // Only the last of these trunks has room.
+  report = report_on(
+    ["{one},,0", "{one},{other},0", "{other},,1", "{other},{one},0", "{other},{other},1"],
+    ["2027-01-06T09:00:00Z,s,setup,c,\"{other}\",\"{other}\""],
+  )
+  expect report.counts.has("setups admitted 1")
 }
 
-test "a name that could pass for another is shown in quotes" with scenarios {
-  with_tool(() => {
-    report = report_on(
-      ["acme,,3", "acme,(all),2", "acme,main line,1"],
-      [
-        "2027-01-06T09:00:00Z,s,setup,c1 ,acme,(all)",
-        "2027-01-06T09:00:01Z,s\t,setup,c1\u{200e},acme,main line",
-        "2027-01-06T09:00:02Z,s,hangup,c1,,",
-      ],
-    )
-    expect report[1..9] == [
-      "acme (all) 3 2 2 0 0 0 0 2",
-      `acme "(all)" 2 1 1 0 0 0 0 1`,
-      "acme main line 1 1 1 0 0 0 0 1",
-      "",
-      "Calls that never hung up: 2",
-      "call account trunk switch set up at",
-      `"c1 " acme "(all)" s 2027-01-06T09:00:00.000Z`,
-      `"c1\u{200e}" acme main line "s\u{9}" 2027-01-06T09:00:01.000Z`,
-    ]
-  })
+test "a name that could pass for another is shown in quotes" {
+  report = report_on(
+    ["acme,,3", "acme,(all),2", "acme,main line,1"],
+    [
+      "2027-01-06T09:00:00Z,s,setup,c1 ,acme,(all)",
+      "2027-01-06T09:00:01Z,s\t,setup,c1\u{200e},acme,main line",
+      "2027-01-06T09:00:02Z,s,hangup,c1,,",
+    ],
+  )
+  expect report.levels.rows == [
+    "acme (all) 3 2 2 0 0 0 0 2",
+    `acme "(all)" 2 1 1 0 0 0 0 1`,
+    "acme main line 1 1 1 0 0 0 0 1",
+  ]
+  expect report.still_up == never_hung_up([
+    `"c1 " acme "(all)" s 2027-01-06T09:00:00.000Z`,
+    `"c1\u{200e}" acme main line "s\u{9}" 2027-01-06T09:00:01.000Z`,
+  ])
 }
 
-test "a refusal shows what's invisible in a name" with scenarios {
-  with_tool(() => {
-    expect run_with_ceilings("account,trunk,ceiling\nacme,,2\nacme\u{200b},east,1").stderr
-      .contains(`account "acme\u{200b}" needs a ceiling too`)
-  })
+test "a refusal shows what's invisible in a name" {
+  expect run_tool("account,trunk,ceiling\nacme,,2\nacme\u{200b},east,1").stderr
+    .contains(`account "acme\u{200b}" needs a ceiling too`)
 }
 
 // These are easily lost or confused in a table, or are what a table might write in their place.
@@ -207,19 +242,14 @@ fn as_seen(line: Str) -> Text {
   seen
 }
 
-fn section_as_seen(report: Str, section: Int) -> List<Text> {
-  report.split_text("\n\n").list()[section].lines().map(line => as_seen(line))
-}
-
-test "no two accounts or trunks look the same in the report" with scenarios {
+test "no two accounts or trunks look the same in the report" {
   cells = odd_names().map(name => csv_cell(name))
   rows = cells.map(cell => "{cell},,1") + cells.map(cell => "a,{cell},1")
-  with_tool(() => {
-    expect Set.of(section_as_seen(exact_report_on(rows, []), 0)[1..]).size == rows.size
-  })
+  report = Report.of(run_tool(ceilings_file(rows)))
+  expect Set.of(report.levels.rows.map(row => as_seen(row))).size == rows.size
 }
 
-test "no two names look the same among the calls that never hung up" with scenarios {
+test "no two names look the same among the calls that never hung up" {
   column = each("call", "account", "trunk", "switch")
   var ceiling_rows = Set<Text>(), log_rows = List<Text>()
   for number, name in odd_names() {
@@ -231,273 +261,217 @@ test "no two names look the same among the calls that never hung up" with scenar
     log_rows.push("2027-01-06T09:00:00Z,{switch},setup,{call},{account},{trunk}")
   }
 
-  with_tool(() => {
-    // Without the calls' numbers, the rows differ only in the one column.
-    lines = section_as_seen(exact_report_on(ceiling_rows.keys(), log_rows), 1)
-    rows = lines[2..].map(line => if column == "call" { line[..] } else { line[4..] })
-    expect Set.of(rows).size == log_rows.size
-  })
+  report = Report.of(run_tool(ceilings_file(ceiling_rows.keys()), log_file(log_rows)))
+  lines = report.still_up.rows.map(row => as_seen(row))
+
+  // Without the calls' numbers, the rows differ only in the one column.
+  rows = lines.map(line => if column == "call" { line[..] } else { line[4..] })
+  expect Set.of(rows).size == log_rows.size
 }
 
-test "calls that never hung up are listed oldest first, each with its first setup" with scenarios {
-  with_tool(() => {
-    report = report_on(
-      ["b,,9", "b,x,9", "a,,9", "a,y,1", "a,x,9"],
-      [
-        "2027-01-06T09:00:09Z,s0,setup,repeated,a,x",
-        "2027-01-06T09:00:02Z,s1,setup,rejected,a,y",
-        "2027-01-06T09:00:00Z,s2,setup,ended,b,x",
-        "2027-01-06T09:00:05Z,s2,hangup,ended,,",
-        "2027-01-06T09:00:04.000001Z,s3,setup,tied,b,x",
-        "2027-01-06T09:00:04.000001Z,s0,setup,tied,b,x",
-        "2027-01-06T09:00:03Z,s4,setup,repeated,a,x",
-        "2027-01-06T10:00:01+01:00,s5,setup,oldest,a,y",
-      ],
-    )
-    expect report[7..13] == [
-      "Calls that never hung up: 3",
-      "call account trunk switch set up at",
-      "oldest a y s5 2027-01-06T09:00:01.000Z",
-      "repeated a x s4 2027-01-06T09:00:03.000Z",
-      "tied b x s3 2027-01-06T09:00:04.000001Z",
-      "",
-    ]
-  })
+test "calls that never hung up are listed oldest first, each with its first setup" {
+  report = report_on(
+    ["b,,9", "b,x,9", "a,,9", "a,y,1", "a,x,9"],
+    [
+      "2027-01-06T09:00:09Z,s0,setup,repeated,a,x",
+      "2027-01-06T09:00:02Z,s1,setup,rejected,a,y",
+      "2027-01-06T09:00:00Z,s2,setup,ended,b,x",
+      "2027-01-06T09:00:05Z,s2,hangup,ended,,",
+      "2027-01-06T09:00:04.000001Z,s3,setup,tied,b,x",
+      "2027-01-06T09:00:04.000001Z,s0,setup,tied,b,x",
+      "2027-01-06T09:00:03Z,s4,setup,repeated,a,x",
+      "2027-01-06T10:00:01+01:00,s5,setup,oldest,a,y",
+    ],
+  )
+  expect report.still_up == never_hung_up([
+    "oldest a y s5 2027-01-06T09:00:01.000Z",
+    "repeated a x s4 2027-01-06T09:00:03.000Z",
+    "tied b x s3 2027-01-06T09:00:04.000001Z",
+  ])
 }
 
 // By their SHA-256 digests, the ids in the next tests go c4, c6, c3, c8, c9, c2, c5, c1, c7.
-test "tied setups get places by their ids' digests, on one switch or two" with scenarios {
-  with_tool(() => {
-    ceilings: List<Text> = ["acme,,2", "acme,busy,9", "acme,quiet,9"]
-    busy = ["c3", "c6", "c4"].map(call => "2027-01-06T09:00:00Z,lon,setup,{call},acme,busy")
-    on_two = busy + ["2027-01-06T09:00:00Z,man,setup,c7,acme,quiet"]
-    on_one = ["2027-01-06T09:00:00Z,lon,setup,c7,acme,quiet"] + busy
-    expect report_on(ceilings, each(on_two, on_one))[1..9] == [
-      "acme (all) 2 2 2 2 0 2 0 2",
-      "acme busy 9 2 2 1 0 1 0 2",
-      "acme quiet 9 0 0 1 0 1 0 0",
-      "",
-      "Calls that never hung up: 2",
-      "call account trunk switch set up at",
-      "c4 acme busy lon 2027-01-06T09:00:00.000Z",
-      "c6 acme busy lon 2027-01-06T09:00:00.000Z",
-    ]
-  })
+test "tied setups get places by their ids' digests, on one switch or two" {
+  ceilings: List<Text> = ["acme,,2", "acme,busy,9", "acme,quiet,9"]
+  busy = ["c3", "c6", "c4"].map(call => "2027-01-06T09:00:00Z,lon,setup,{call},acme,busy")
+  on_two = busy + ["2027-01-06T09:00:00Z,man,setup,c7,acme,quiet"]
+  on_one = ["2027-01-06T09:00:00Z,lon,setup,c7,acme,quiet"] + busy
+  report = report_on(ceilings, each(on_two, on_one))
+  expect report.levels.rows
+    == ["acme (all) 2 2 2 2 0 2 0 2", "acme busy 9 2 2 1 0 1 0 2", "acme quiet 9 0 0 1 0 1 0 0"]
+  expect report.still_up == never_hung_up([
+    "c4 acme busy lon 2027-01-06T09:00:00.000Z",
+    "c6 acme busy lon 2027-01-06T09:00:00.000Z",
+  ])
 }
 
-test "in a tie, a hangup frees its place first, and a rejected setup takes none" with scenarios {
-  with_tool(() => {
-    report = report_on(
-      ["acme,,2", "acme,east,1", "acme,west,2"],
-      [
-        "2027-01-06T08:59:00Z,lon,setup,c1,acme,east",
-        "2027-01-06T09:00:00Z,man,setup,c2,acme,west",
-        "2027-01-06T09:00:00Z,man,setup,c3,acme,west",
-        "2027-01-06T09:00:00Z,lon,setup,c6,acme,east",
-        "2027-01-06T09:00:00Z,lon,setup,c4,acme,east",
-        "2027-01-06T09:00:00Z,gla,hangup,c1,,",
-      ],
-    )
-    expect report[1..9] == [
-      "acme (all) 2 2 3 2 1 1 0 2",
-      "acme east 1 1 2 1 1 0 0 1",
-      "acme west 2 1 1 1 0 1 0 1",
-      "",
-      "Calls that never hung up: 2",
-      "call account trunk switch set up at",
-      "c4 acme east lon 2027-01-06T09:00:00.000Z",
-      "c3 acme west man 2027-01-06T09:00:00.000Z",
-    ]
-  })
+test "in a tie, a hangup frees its place first, and a rejected setup takes none" {
+  report = report_on(
+    ["acme,,2", "acme,east,1", "acme,west,2"],
+    [
+      "2027-01-06T08:59:00Z,lon,setup,c1,acme,east",
+      "2027-01-06T09:00:00Z,man,setup,c2,acme,west",
+      "2027-01-06T09:00:00Z,man,setup,c3,acme,west",
+      "2027-01-06T09:00:00Z,lon,setup,c6,acme,east",
+      "2027-01-06T09:00:00Z,lon,setup,c4,acme,east",
+      "2027-01-06T09:00:00Z,gla,hangup,c1,,",
+    ],
+  )
+  expect report.levels.rows
+    == ["acme (all) 2 2 3 2 1 1 0 2", "acme east 1 1 2 1 1 0 0 1", "acme west 2 1 1 1 0 1 0 1"]
+  expect report.still_up == never_hung_up([
+    "c4 acme east lon 2027-01-06T09:00:00.000Z",
+    "c3 acme west man 2027-01-06T09:00:00.000Z",
+  ])
 }
 
-test "a setup that's a microsecond earlier goes first, whatever its digest" with scenarios {
-  with_tool(() => {
-    report = report_on(
-      ["acme,,2", "acme,east,2", "acme,west,2"],
-      [
-        "2027-01-06T09:00:00.000001Z,lon,setup,c2,acme,east",
-        "2027-01-06T10:00:00.000001+01:00,man,setup,c9,acme,west",
-        "2027-01-06T09:00:00Z,lon,setup,c7,acme,east",
-        "2027-01-06T09:01:00Z,lon,hangup,c7,,",
-        "2027-01-06T09:01:00Z,lon,hangup,c2,,",
-        "2027-01-06T09:01:00Z,man,hangup,c9,,",
-      ],
-    )
-    expect report[1..4]
-      == ["acme (all) 2 2 2 1 0 1 0 0", "acme east 2 1 1 1 0 1 0 0", "acme west 2 1 1 0 0 0 0 0"]
-  })
+test "a setup that's a microsecond earlier goes first, whatever its digest" {
+  report = report_on(
+    ["acme,,2", "acme,east,2", "acme,west,2"],
+    [
+      "2027-01-06T09:00:00.000001Z,lon,setup,c2,acme,east",
+      "2027-01-06T10:00:00.000001+01:00,man,setup,c9,acme,west",
+      "2027-01-06T09:00:00Z,lon,setup,c7,acme,east",
+      "2027-01-06T09:01:00Z,lon,hangup,c7,,",
+      "2027-01-06T09:01:00Z,lon,hangup,c2,,",
+      "2027-01-06T09:01:00Z,man,hangup,c9,,",
+    ],
+  )
+  expect report.levels.rows
+    == ["acme (all) 2 2 2 1 0 1 0 0", "acme east 2 1 1 1 0 1 0 0", "acme west 2 1 1 0 0 0 0 0"]
 }
 
-test "in a tie, a call that has hung up holds no place, and a repeat takes none" with scenarios {
-  with_tool(() => {
-    report = report_on(
-      ["acme,,1", "acme,east,1", "acme,west,1"],
-      [
-        "2027-01-06T09:00:00Z,man,setup,c6,acme,west",
-        "2027-01-06T09:00:00Z,lon,setup,c8,acme,east",
-        "2027-01-06T09:00:00Z,gla,setup,c6,acme,west",
-        "2027-01-06T09:00:00Z,lon,setup,c4,acme,east",
-        "2027-01-06T09:00:00Z,lon,hangup,c4,,",
-        "2027-01-06T09:00:00Z,man,hangup,c4,,",
-      ],
-    )
-    expect report[1..8] == [
-      "acme (all) 1 1 2 1 0 1 0 1",
-      "acme east 1 1 1 1 0 1 0 0",
-      "acme west 1 1 1 0 0 0 0 1",
-      "",
-      "Calls that never hung up: 1",
-      "call account trunk switch set up at",
-      "c6 acme west man 2027-01-06T09:00:00.000Z",
-    ]
-    expect report.has("setups that were repeats 1")
-  })
+test "in a tie, a call that has hung up holds no place, and a repeat takes none" {
+  report = report_on(
+    ["acme,,1", "acme,east,1", "acme,west,1"],
+    [
+      "2027-01-06T09:00:00Z,man,setup,c6,acme,west",
+      "2027-01-06T09:00:00Z,lon,setup,c8,acme,east",
+      "2027-01-06T09:00:00Z,gla,setup,c6,acme,west",
+      "2027-01-06T09:00:00Z,lon,setup,c4,acme,east",
+      "2027-01-06T09:00:00Z,lon,hangup,c4,,",
+      "2027-01-06T09:00:00Z,man,hangup,c4,,",
+    ],
+  )
+  expect report.levels.rows
+    == ["acme (all) 1 1 2 1 0 1 0 1", "acme east 1 1 1 1 0 1 0 0", "acme west 1 1 1 0 0 0 0 1"]
+  expect report.still_up == never_hung_up(["c6 acme west man 2027-01-06T09:00:00.000Z"])
+  expect report.counts.has("setups that were repeats 1")
 }
 
-test "tied calls that never hung up are listed by digest, across accounts" with scenarios {
-  with_tool(() => {
-    report = report_on(
-      ["acme,,5", "acme,east,5", "bolt,,5", "bolt,main,5"],
-      [
-        "2027-01-06T09:00:01Z,lon,setup,c4,acme,east",
-        "2027-01-06T09:00:00Z,lon,setup,c1,acme,east",
-        "2027-01-06T09:00:00Z,lon,setup,c2,acme,east",
-        "2027-01-06T09:00:00Z,man,setup,c5,bolt,main",
-        "2027-01-06T09:00:00Z,man,setup,c3,bolt,main",
-      ],
-    )
-    expect report[8..14] == [
-      "c3 bolt main man 2027-01-06T09:00:00.000Z",
-      "c2 acme east lon 2027-01-06T09:00:00.000Z",
-      "c5 bolt main man 2027-01-06T09:00:00.000Z",
-      "c1 acme east lon 2027-01-06T09:00:00.000Z",
-      "c4 acme east lon 2027-01-06T09:00:01.000Z",
-      "",
-    ]
-  })
+test "tied calls that never hung up are listed by digest, across accounts" {
+  report = report_on(
+    ["acme,,5", "acme,east,5", "bolt,,5", "bolt,main,5"],
+    [
+      "2027-01-06T09:00:01Z,lon,setup,c4,acme,east",
+      "2027-01-06T09:00:00Z,lon,setup,c1,acme,east",
+      "2027-01-06T09:00:00Z,lon,setup,c2,acme,east",
+      "2027-01-06T09:00:00Z,man,setup,c5,bolt,main",
+      "2027-01-06T09:00:00Z,man,setup,c3,bolt,main",
+    ],
+  )
+  expect report.still_up == never_hung_up([
+    "c3 bolt main man 2027-01-06T09:00:00.000Z",
+    "c2 acme east lon 2027-01-06T09:00:00.000Z",
+    "c5 bolt main man 2027-01-06T09:00:00.000Z",
+    "c1 acme east lon 2027-01-06T09:00:00.000Z",
+    "c4 acme east lon 2027-01-06T09:00:01.000Z",
+  ])
 }
 
-test "a day with no calls has none that never hung up" with scenarios {
-  with_tool(() => {
-    result = run_command("ceilings", input: log_header)
-    expect result.exit_code == 0 and result.stdout.contains("\nCalls that never hung up: 0\n\n")
-  })
+test "a day with no calls has none that never hung up" {
+  expect Report.of(run_tool(sample_ceilings)).still_up
+    == Section { title: "Calls that never hung up: 0" }
 }
 
-test "a mistake in the log is refused, and nothing is reported" with scenarios {
-  with_tool(() => {
-    expect run_command("ceilings", input: "{log_header}2027-01-06T09:00:00Z,s1,setup,a,acme,up")
-      == refusal(`standard input:2: trunk "up" of account "acme" has no ceiling`)
-  })
+test "a mistake in the log is refused, and nothing is reported" {
+  log = log_file(["2027-01-06T09:00:00Z,s1,setup,a,acme,up"])
+  expect run_tool(sample_ceilings, log, "ceilings")
+    == refusal(`standard input:2: trunk "up" of account "acme" has no ceiling`)
 }
 
-test "the refusal of a bad event names the events that are allowed" with scenarios {
+test "the refusal of a bad event names the events that are allowed" {
   event = each("BYE", "Setup", "hangup ", "")
   problem = if event == "" { "is empty, but must be" } else { "must be" }
-  with_tool(() => {
-    expect run_command("ceilings", input: "{log_header}2027-01-06T09:00:00Z,lon,{event},c1,,\n")
-      == refusal("standard input:2: event: {problem} one of the allowed values (hangup, setup)")
-  })
+  expect run_tool(
+    sample_ceilings,
+    "{log_header}2027-01-06T09:00:00Z,lon,{event},c1,,\n",
+    "ceilings",
+  ) == refusal("standard input:2: event: {problem} one of the allowed values (hangup, setup)")
 }
 
-test "a mistake in the ceilings is refused, with its line" with scenarios {
+test "a mistake in the ceilings is refused, with its line" {
   header = "account,trunk,ceiling\n"
-  with_tool(() => {
-    expect run_with_ceilings("{header}acme,east,1\nacme,,0\n").exit_code == 0
-    expect run_with_ceilings("{header}acme,,2\nbolt,east,1\n")
-      == refusal(`ceilings:3: account "bolt" needs a ceiling too, in a row with a blank trunk`)
-    expect run_with_ceilings("{header}acme,,2\nacme,east,1\nacme,,3\n")
-      == refusal(`ceilings:4: account "acme" already has a ceiling, on line 2`)
-    expect run_with_ceilings("{header}acme,east,1\nacme,east,1\nacme,,3\n")
-      == refusal(`ceilings:3: trunk "east" of account "acme" already has a ceiling, on line 2`)
-    expect run_with_ceilings(header) == refusal("ceilings:1: there are no ceilings")
-    expect run_with_ceilings("{header},,2\n") == refusal("ceilings:2: account: can't be blank")
-  })
+  expect run_tool("{header}acme,east,1\nacme,,0\n").exit_code == 0
+  expect run_tool("{header}acme,,2\nbolt,east,1\n")
+    == refusal(`ceilings:3: account "bolt" needs a ceiling too, in a row with a blank trunk`)
+  expect run_tool("{header}acme,,2\nacme,east,1\nacme,,3\n")
+    == refusal(`ceilings:4: account "acme" already has a ceiling, on line 2`)
+  expect run_tool("{header}acme,east,1\nacme,east,1\nacme,,3\n")
+    == refusal(`ceilings:3: trunk "east" of account "acme" already has a ceiling, on line 2`)
+  expect run_tool(header) == refusal("ceilings:1: there are no ceilings")
+  expect run_tool("{header},,2\n") == refusal("ceilings:2: account: can't be blank")
 }
 
-test "a ceiling is a whole number from 0 up" with scenarios {
+test "a ceiling is a whole number from 0 up" {
   start = "account,trunk,ceiling\nacme,,"
-  with_tool(() => {
-    expect run_with_ceilings("{start}-1") == refusal("ceilings:2: ceiling: must be at least 0")
-    expect run_with_ceilings("{start}1.5") == refusal("ceilings:2: ceiling: must be a whole number")
-    expect run_with_ceilings(start)
-      == refusal("ceilings:2: ceiling: is empty, but must be a whole number")
-  })
+  expect run_tool("{start}-1") == refusal("ceilings:2: ceiling: must be at least 0")
+  expect run_tool("{start}1.5") == refusal("ceilings:2: ceiling: must be a whole number")
+  expect run_tool(start) == refusal("ceilings:2: ceiling: is empty, but must be a whole number")
 }
 
-test "a setting's cell is blank, or a whole number from 1 to 604800" with scenarios {
+test "a setting's cell is blank, or a whole number from 1 to 604800" {
   setting = each("longest", "lost")
   start = "account,trunk,ceiling,{setting}\nacme,,1,604800\nacme,east,1,"
-  with_tool(() => {
-    for cell in ["", "1"] { expect run_with_ceilings(start + cell).exit_code == 0 }
-    for cell in ["604801", "0", "-1"] {
-      expect run_with_ceilings(start + cell)
-        == refusal("ceilings:3: {setting}: must be 1 to 604800")
-    }
+  for cell in ["", "1"] { expect run_tool(start + cell).exit_code == 0 }
+  for cell in ["604801", "0", "-1"] {
+    expect run_tool(start + cell) == refusal("ceilings:3: {setting}: must be 1 to 604800")
+  }
 
-    for cell in ["1.5", "3m", " "] {
-      expect run_with_ceilings(start + cell)
-        == refusal("ceilings:3: {setting}: must be a whole number")
-    }
+  for cell in ["1.5", "3m", " "] {
+    expect run_tool(start + cell) == refusal("ceilings:3: {setting}: must be a whole number")
+  }
 
-    expect run_with_ceilings("{setting},account,trunk,ceiling,{setting}\n,acme,,1,")
-      == refusal("ceilings:1: the header has more than one column {setting}")
-  })
+  expect run_tool("{setting},account,trunk,ceiling,{setting}\n,acme,,1,")
+    == refusal("ceilings:1: the header has more than one column {setting}")
 }
 
-test "a setting's option is a whole number from 1 to 604800" with scenarios {
+test "a setting's option is a whole number from 1 to 604800" {
   option = each("--longest", "--lost")
-  with_tool(() => {
-    for value in ["1", "604800"] {
-      expect run_command("{option} {value} ceilings log").exit_code == 0
-    }
+  for value in ["1", "604800"] {
+    expect run_tool(sample_ceilings, sample_log, "{option} {value} ceilings log").exit_code == 0
+  }
 
-    for value in ["0", "604801", "-1", "1.5", "3m"] {
-      result = run_command("{option} {value} ceilings log")
-      expect result.exit_code == 2 and result.stdout == ""
-      expect result.stderr.starts_with("ceiling-replay: {option} ")
-    }
-  })
+  for value in ["0", "604801", "-1", "1.5", "3m"] {
+    result = run_tool(sample_ceilings, sample_log, "{option} {value} ceilings log")
+    expect result.exit_code == 2 and result.stdout == ""
+    expect result.stderr.starts_with("ceiling-replay: {option} ")
+  }
 }
 
-test "a file that isn't the right CSV is refused" with scenarios {
-  with_tool(() => {
-    expect run_with_ceilings("") == refusal("ceilings:1: expected the header account,trunk,ceiling")
-    expect run_with_ceilings("account,ceiling\n")
-      == refusal("ceilings:1: the header has no column trunk")
-    expect run_with_ceilings("account,trunk,ceiling\nacme,2\n")
-      == refusal("ceilings:2: a row has a different number of cells than the header")
-    expect run_with_ceilings("account,trunk,ceiling\n\"acme,,2\nbolt,,2\n")
-      == refusal("ceilings:2: a quote isn't closed")
-  })
+test "a file that isn't the right CSV is refused" {
+  expect run_tool("") == refusal("ceilings:1: expected the header account,trunk,ceiling")
+  expect run_tool("account,ceiling\n") == refusal("ceilings:1: the header has no column trunk")
+  expect run_tool("account,trunk,ceiling\nacme,2\n")
+    == refusal("ceilings:2: a row has a different number of cells than the header")
+  expect run_tool("account,trunk,ceiling\n\"acme,,2\nbolt,,2\n")
+    == refusal("ceilings:2: a quote isn't closed")
 }
 
-test "a file that can't be read exits with 2" with scenarios {
-  with_tool(() => {
-    expect run_command("x")
-      == CommandResult { exit_code: 2, stderr: "ceiling-replay: \"x\": no such file or folder\n" }
-  })
+test "a file that can't be read exits with 2" {
+  expect run_tool(sample_ceilings, arguments: "x")
+    == CommandResult { exit_code: 2, stderr: "ceiling-replay: \"x\": no such file or folder\n" }
 }
 
-test "a reader that goes away ends the tool with 141" with scenarios {
-  with_tool(() => {
+test "a reader that goes away ends the tool with 141" {
+  with_files(sample_ceilings, sample_log, () => {
     process = start_command("ceilings log")
     process.close_output()
     expect process.wait_for_exit(1m) == 141
   })
 }
 
-// Checks the whole report. Each text is given without its last line break.
-fn expect_report(arguments: Str, ceilings: Str, log: Str, report: Str) {
-  with_tool(() => {
-    write_file("ceilings", ceilings)
-    write_file("log", log_header + log)
-    expect run_command(arguments, input: log_header + log) == CommandResult { stdout: "{report}\n" }
-  })
-}
-
-test "lost clears only a call with no hangup, and frees its place at once" with scenarios {
+test "lost clears only a call with no hangup, and frees its place at once" {
   ceilings = """
     account,trunk,ceiling
     acme,,1
@@ -536,10 +510,10 @@ test "lost clears only a call with no hangup, and frees its place at once" with 
     hangups with no setup in the log  0
     hangups of a cleared call         0
     """
-  expect_report("--lost 180 ceilings log", ceilings, log, report)
+  expect_report(ceilings, log, report, "--lost 180 ceilings log")
 }
 
-test "longest spares a hangup at the limit, and a later one releases nothing" with scenarios {
+test "longest spares a hangup at the limit, and a later one releases nothing" {
   ceilings = """
     account,trunk,ceiling
     acme,,2
@@ -583,10 +557,10 @@ test "longest spares a hangup at the limit, and a later one releases nothing" wi
     hangups with no setup in the log  0
     hangups of a cleared call         1
     """
-  expect_report("--longest 600 ceilings log", ceilings, log, report)
+  expect_report(ceilings, log, report, "--longest 600 ceilings log")
 }
 
-test "a call takes each setting from its trunk, else its account, else the option" with scenarios {
+test "a call takes each setting from its trunk, else its account, else the option" {
   ceilings = """
     account,trunk,lost,ceiling,longest
     acme,,60,9,1200
@@ -636,10 +610,10 @@ test "a call takes each setting from its trunk, else its account, else the optio
     hangups with no setup in the log  0
     hangups of a cleared call         2
     """
-  expect_report("--longest 600 --lost 900 ceilings log", ceilings, log, report)
+  expect_report(ceilings, log, report, "--longest 600 --lost 900 ceilings log")
 }
 
-test "a limit in a cell covers just its trunk, and a repeat doesn't restart it" with scenarios {
+test "a limit in a cell covers just its trunk, and a repeat doesn't restart it" {
   ceilings = """
     account,trunk,ceiling,lost
     acme,,5,
@@ -681,10 +655,10 @@ test "a limit in a cell covers just its trunk, and a repeat doesn't restart it" 
     hangups with no setup in the log  0
     hangups of a cleared call         0
     """
-  expect_report("ceilings", ceilings, log, report)
+  expect_report(ceilings, log, report, "ceilings")
 }
 
-test "clearings at the day's last instant happen, and are listed by digest" with scenarios {
+test "clearings at the day's last instant happen, and are listed by digest" {
   ceilings = """
     account,trunk,ceiling
     acme,,4
@@ -724,10 +698,10 @@ test "clearings at the day's last instant happen, and are listed by digest" with
     hangups with no setup in the log  1
     hangups of a cleared call         0
     """
-  expect_report("--lost 60 ceilings log", ceilings, log, report)
+  expect_report(ceilings, log, report, "--lost 60 ceilings log")
 }
 
-test "columns whose cells are all blank leave the report as it was" with scenarios {
+test "columns whose cells are all blank leave the report as it was" {
   ceilings = """
     account,trunk,ceiling,longest,lost
     acme,,1,,
@@ -761,23 +735,21 @@ test "columns whose cells are all blank leave the report as it was" with scenari
     hangups of a rejected call        1
     hangups with no setup in the log  0
     """
-  expect_report("ceilings log", ceilings, log, report)
+  expect_report(ceilings, log, report)
 }
 
-test "any setting adds clearings to the report, even if no call takes it" with scenarios {
+test "any setting adds clearings to the report, even if no call takes it" {
   (option, cells) = each(("--longest 1", ","), ("--lost 1", ","), ("", "1,"), ("", ",1"))
-  with_tool(() => {
-    write_file("ceilings", "account,trunk,ceiling,longest,lost\nacme,,1,{cells}")
-    report = run_command("ceilings {option}".trim(), input: log_header).stdout
-    expect report.contains("  both full  cleared  still up\n")
-    expect report.contains("\n\nCalls still up: 0\n\nCalls that were cleared: 0\n\nSwitches: 0\n")
-    expect report.ends_with("\nhangups of a cleared call         0\n")
-  })
+  ceilings = "account,trunk,ceiling,longest,lost\nacme,,1,{cells}"
+  report = run_tool(ceilings, arguments: "ceilings {option}".trim()).stdout
+  expect report.contains("  both full  cleared  still up\n")
+  expect report.contains("\n\nCalls still up: 0\n\nCalls that were cleared: 0\n\nSwitches: 0\n")
+  expect report.ends_with("\nhangups of a cleared call         0\n")
 }
 
 const two_trunks = "account,trunk,ceiling\nacme,,3\nacme,east,2\nacme,west,2"
 
-test "a carried call holds its place until its hangup" with scenarios {
+test "a carried call holds its place until its hangup" {
   log = """
     2027-01-06T13:00:00Z,lon,setup,c2,acme,east
     2027-01-06T13:01:00Z,lon,setup,c3,acme,east
@@ -808,10 +780,10 @@ test "a carried call holds its place until its hangup" with scenarios {
     hangups of a rejected call        1
     hangups with no setup in the log  0
     """
-  expect_report("--carry-over ceilings log", two_trunks, log, report)
+  expect_report(two_trunks, log, report, "--carry-over ceilings log")
 }
 
-test "without the option, a hangup that names its trunk is only counted" with scenarios {
+test "without the option, a hangup that names its trunk is only counted" {
   log = """
     2027-01-06T13:00:00Z,lon,setup,c2,acme,east
     2027-01-06T13:01:00Z,lon,setup,c3,acme,east
@@ -839,10 +811,10 @@ test "without the option, a hangup that names its trunk is only counted" with sc
     hangups of a rejected call        0
     hangups with no setup in the log  1
     """
-  expect_report("ceilings log", two_trunks, log, report)
+  expect_report(two_trunks, log, report)
 }
 
-test "a carried call's earliest hangup releases it, whichever named the trunk" with scenarios {
+test "a carried call's earliest hangup releases it, whichever named the trunk" {
   ceilings = """
     account,trunk,ceiling
     acme,,3
@@ -883,10 +855,10 @@ test "a carried call's earliest hangup releases it, whichever named the trunk" w
     hangups of a rejected call        0
     hangups with no setup in the log  0
     """
-  expect_report("--carry-over ceilings", ceilings, log, report)
+  expect_report(ceilings, log, report, "--carry-over ceilings")
 }
 
-test "a carried call is up before its hangup, even if that's the only record" with scenarios {
+test "a carried call is up before its hangup, even if that's the only record" {
   log = """
     2027-01-06T13:00:00Z,lon,hangup,c1,acme,west
     """
@@ -910,10 +882,10 @@ test "a carried call is up before its hangup, even if that's the only record" wi
     hangups of a rejected call        0
     hangups with no setup in the log  0
     """
-  expect_report("--carry-over ceilings log", two_trunks, log, report)
+  expect_report(two_trunks, log, report, "--carry-over ceilings log")
 }
 
-test "a call isn't carried over if it has a setup, or no hangup names its trunk" with scenarios {
+test "a call isn't carried over if it has a setup, or no hangup names its trunk" {
   log = """
     2027-01-06T13:00:00Z,lon,hangup,c1,zeta,nowhere
     2027-01-06T13:00:01Z,lon,setup,c1,acme,east
@@ -943,10 +915,10 @@ test "a call isn't carried over if it has a setup, or no hangup names its trunk"
     hangups of a rejected call        0
     hangups with no setup in the log  3
     """
-  expect_report("--carry-over ceilings log", two_trunks, log, report)
+  expect_report(two_trunks, log, report, "--carry-over ceilings log")
 }
 
-test "carried calls that were cleared come first, by digest, with no setup" with scenarios {
+test "carried calls that were cleared come first, by digest, with no setup" {
   ceilings = """
     account,trunk,ceiling,longest
     acme,,5,300
@@ -990,35 +962,30 @@ test "carried calls that were cleared come first, by digest, with no setup" with
     hangups with no setup in the log  0
     hangups of a cleared call         2
     """
-  expect_report("--carry-over --lost 60 ceilings log", ceilings, log, report)
+  expect_report(ceilings, log, report, "--carry-over --lost 60 ceilings log")
 }
 
-test "a carried call on a trunk with no ceiling, or on two trunks, is refused" with scenarios {
-  with_tool(() => {
-    write_file("ceilings", two_trunks)
-    on_unknown = """
-      2027-01-06T13:00:00Z,lon,setup,c2,acme,east
-      2027-01-06T13:01:00Z,lon,hangup,c1,acme,north
-      2027-01-06T13:02:00Z,lon,hangup,c2,,
-      """
-    write_file("day.csv", log_header + on_unknown)
-    expect run_command("--carry-over ceilings day.csv")
-      == refusal(`day.csv:3: trunk "north" of account "acme" has no ceiling`)
+test "a carried call on a trunk with no ceiling, or on two trunks, is refused" {
+  on_unknown = """
+    2027-01-06T13:00:00Z,lon,setup,c2,acme,east
+    2027-01-06T13:01:00Z,lon,hangup,c1,acme,north
+    2027-01-06T13:02:00Z,lon,hangup,c2,,
+    """
+  expect run_tool(two_trunks, log_header + on_unknown, "--carry-over ceilings log")
+    == refusal(`log:3: trunk "north" of account "acme" has no ceiling`)
 
-    on_two = """
-      2027-01-06T13:00:00Z,lon,hangup,c1,acme,east
-      2027-01-06T13:01:00Z,lon,setup,c2,acme,east
-      2027-01-06T13:02:00Z,man,hangup,c1,acme,west
-      """
-    write_file("day.csv", log_header + on_two)
-    expect run_command("--carry-over ceilings day.csv")
-      == refusal(`day.csv:4: call "c1" also has a hangup on another trunk`)
-  })
+  on_two = """
+    2027-01-06T13:00:00Z,lon,hangup,c1,acme,east
+    2027-01-06T13:01:00Z,lon,setup,c2,acme,east
+    2027-01-06T13:02:00Z,man,hangup,c1,acme,west
+    """
+  expect run_tool(two_trunks, log_header + on_two, "--carry-over ceilings log")
+    == refusal(`log:4: call "c1" also has a hangup on another trunk`)
 }
 
 // By their digests, the ids go c4, c6, c3, c8, c2, c1. c4 hangs up at the log's first instant,
 // which is too late to make room for another carried call.
-test "carried calls that don't fit are rejected by digest, and release nothing" with scenarios {
+test "carried calls that don't fit are rejected by digest, and release nothing" {
   log = """
     2027-01-06T13:05:00Z,lon,hangup,c1,acme,west
     2027-01-06T13:01:00Z,lon,hangup,c3,acme,east
@@ -1051,17 +1018,15 @@ test "carried calls that don't fit are rejected by digest, and release nothing" 
     hangups of a rejected call        3
     hangups with no setup in the log  0
     """
-  expect_report("--carry-over ceilings log", two_trunks, log, report)
+  expect_report(two_trunks, log, report, "--carry-over ceilings log")
 }
 
-test "a log with no records carries no calls over" with scenarios {
-  with_tool(() => {
-    expect run_command("--carry-over ceilings", input: log_header).stdout
-      .contains("\nRecords: 0\nCalls carried over: 0\nsetups admitted ")
-  })
+test "a log with no records carries no calls over" {
+  expect run_tool(sample_ceilings, arguments: "--carry-over ceilings").stdout
+    .contains("\nRecords: 0\nCalls carried over: 0\nsetups admitted ")
 }
 
-test "a quote that's open at its line's end is refused, even if it's closed later" with scenarios {
+test "a quote that's open at its line's end is refused, even if it's closed later" {
   log = """
     time,switch,event,call,account,trunk,note
     2027-01-06T13:00:00Z,lon,setup,c1,acme,east,"Bob
@@ -1070,29 +1035,24 @@ test "a quote that's open at its line's end is refused, even if it's closed late
     2027-01-06T13:03:00Z,lon,setup,c3,acme,east,Al"
     """
   dittos = "account,trunk,ceiling,note\r\nacme,,9,new\r\nacme,east,1,\"\r\nacme,west,1,\"\r\n"
-  with_tool(() => {
-    write_file("log", log)
-    expect run_command("ceilings log") == refusal("log:2: a quote isn't closed")
-    expect run_with_ceilings(dittos) == refusal("ceilings:3: a quote isn't closed")
-    expect run_with_ceilings("\naccount,trunk,ceiling,\"a\nnote\"\nacme,,9,\n")
-      == refusal("ceilings:2: a quote isn't closed")
-  })
+  expect run_tool(sample_ceilings, log) == refusal("log:2: a quote isn't closed")
+  expect run_tool(dittos) == refusal("ceilings:3: a quote isn't closed")
+  expect run_tool("\naccount,trunk,ceiling,\"a\nnote\"\nacme,,9,\n")
+    == refusal("ceilings:2: a quote isn't closed")
 }
 
-test "a column of the ceilings that's nearly a setting is refused" with scenarios {
-  with_tool(() => {
-    expect run_with_ceilings("account,trunk,ceiling,Lost\nacme,,9,\nacme,east,1,60\n")
-      == refusal(`ceilings:1: the column "Lost" should be named lost`)
-    expect run_with_ceilings("account,trunk,ceiling,longest, longest\nacme,,9,,\nacme,east,1,,\n")
-      == refusal(`ceilings:1: the column " longest" should be named longest`)
-    expect run_with_ceilings("\n\nlost\u{a0},account,trunk,ceiling\n60,acme,,9\n")
-      == refusal(`ceilings:3: the column "lost\u{a0}" should be named lost`)
-    expect run_with_ceilings("Lost,account,trunk,Ceiling\n60,acme,,9\n")
-      == refusal("ceilings:1: the header has no column ceiling")
-  })
+test "a column of the ceilings that's nearly a setting is refused" {
+  expect run_tool("account,trunk,ceiling,Lost\nacme,,9,\nacme,east,1,60\n")
+    == refusal(`ceilings:1: the column "Lost" should be named lost`)
+  expect run_tool("account,trunk,ceiling,longest, longest\nacme,,9,,\nacme,east,1,,\n")
+    == refusal(`ceilings:1: the column " longest" should be named longest`)
+  expect run_tool("\n\nlost\u{a0},account,trunk,ceiling\n60,acme,,9\n")
+    == refusal(`ceilings:3: the column "lost\u{a0}" should be named lost`)
+  expect run_tool("Lost,account,trunk,Ceiling\n60,acme,,9\n")
+    == refusal("ceilings:1: the header has no column ceiling")
 }
 
-test "other extra columns, and all of the log's, are ignored" with scenarios {
+test "other extra columns, and all of the log's, are ignored" {
   ceilings = """
     account,trunk,ceiling,lost calls,longest_ever
     acme,,9,,
@@ -1125,14 +1085,10 @@ test "other extra columns, and all of the log's, are ignored" with scenarios {
     hangups of a rejected call        0
     hangups with no setup in the log  0
     """
-  with_tool(() => {
-    write_file("ceilings", ceilings)
-    write_file("log", log.join("\r\n") + "\r\n")
-    expect run_command("ceilings log") == CommandResult { stdout: "{report}\n" }
-  })
+  expect run_tool(ceilings, log.join("\r\n") + "\r\n") == CommandResult { stdout: "{report}\n" }
 }
 
-test "a long id doesn't widen the other rows of its list" with scenarios {
+test "a long id doesn't widen the other rows of its list" {
   id = "x".repeat(101)
   ceilings = """
     account,trunk,ceiling
@@ -1166,10 +1122,10 @@ test "a long id doesn't widen the other rows of its list" with scenarios {
     hangups of a rejected call        0
     hangups with no setup in the log  0
     """
-  expect_report("ceilings log", ceilings, log, report)
+  expect_report(ceilings, log, report)
 }
 
-test "a cell of 100 columns sets its column's width, and one of 101 doesn't" with scenarios {
+test "a cell of 100 columns sets its column's width, and one of 101 doesn't" {
   switch = "s".repeat(100)
   trunk = "w".repeat(101)
   gap = " ".repeat(100 - "switch".size)
@@ -1209,7 +1165,7 @@ test "a cell of 100 columns sets its column's width, and one of 101 doesn't" wit
     hangups with no setup in the log  0
     hangups of a cleared call         1
     """
-  expect_report("--longest 60 ceilings log", ceilings, log, report)
+  expect_report(ceilings, log, report, "--longest 60 ceilings log")
 }
 
 // A name starts with one of these, so that its width isn't just its count of bytes or characters.
@@ -1232,8 +1188,10 @@ fn DrawnName.texts(self, number: Int) -> (Text, Text) {
   ("{@start.written}{rest}", "{@start.quote}{@start.shown}{rest}{@start.quote}")
 }
 
-// Checks a table's padding and returns its rows. The columns from `first_number` on go right.
-fn expect_padded(lines: [Str], first_number: Int) -> List<List<Text>> {
+// Checks a table's padding, and returns the cells below its headings. The columns from
+// `first_number` on go right.
+fn expect_padded(section: Section, first_number: Int) -> List<List<Text>> {
+  lines = [section.headings] + section.rows
   rows = lines.map(line => {
     line.split_text("  ").filter(part => not part.is_blank()).map(part => "{part.trim()}")
   })
@@ -1250,13 +1208,13 @@ fn expect_padded(lines: [Str], first_number: Int) -> List<List<Text>> {
     expect lines[at] == padded.join("  ").trim_end()
   }
 
-  rows
+  copy rows[1..]
 }
 
 test "each name is shown whole, and pads other rows only if it's at most 100 wide" (
   calls: [DrawnCall; 3],
   are_cleared: Bool,
-) with scenarios {
+) {
   var ceiling_rows = List<Text>(), log_rows = List<Text>(), shown = List<List<Text>>()
   for at, call in calls {
     names = [call.id, call.account, call.trunk, call.switch].map(name => name.texts(at))
@@ -1266,20 +1224,17 @@ test "each name is shown whole, and pads other rows only if it's at most 100 wid
     shown.push(names.map(name => name.1))
   }
 
-  with_tool(() => {
-    write_file("ceilings", "account,trunk,ceiling\n{ceiling_rows.join("\n")}")
-    log = "{log_header}{log_rows.join("\n")}\n2027-01-06T10:00:00Z,s,hangup,other,,"
-    report = run_command(if are_cleared { "--lost 60 ceilings" } else { "ceilings" }, input: log)
-    sections = report.stdout.split_text("\n\n").list()
-    levels = expect_padded(sections[0].lines(), first_number: 2)
-    expect shown.all(names => levels.any(row => row[..2] == names[1..3]))
+  log_rows.push("2027-01-06T10:00:00Z,s,hangup,other,,")
+  arguments = if are_cleared { "--lost 60 ceilings log" } else { "ceilings log" }
+  report = Report.of(run_tool(ceilings_file(ceiling_rows), log_file(log_rows), arguments))
+  levels = expect_padded(report.levels, first_number: 2)
+  expect shown.all(names => levels.any(row => row[..2] == names[1..3]))
 
-    list = sections[if are_cleared { 2 } else { 1 }].lines()[1..]
-    expect expect_padded(list, first_number: 7)[1..].map(row => copy row[..4]) == shown
-  })
+  list = if are_cleared { report.cleared } else { report.still_up }
+  expect expect_padded(list, first_number: 7).map(row => copy row[..4]) == shown
 }
 
-test "a carried call that doesn't fit gets no refusal and no line of its own" with scenarios {
+test "a carried call that doesn't fit gets no refusal and no line of its own" {
   ceilings = """
     account,trunk,ceiling
     acme,,9
@@ -1311,30 +1266,29 @@ test "a carried call that doesn't fit gets no refusal and no line of its own" wi
     hangups of a rejected call        1
     hangups with no setup in the log  0
     """
-  expect_report("--carry-over ceilings log", ceilings, log, report)
+  expect_report(ceilings, log, report, "--carry-over ceilings log")
 }
 
 // Returns how many calls are rejected by a trunk with a ceiling of 1.
 fn rejected_with(options: Str, log_rows: [Text]) -> Int? {
-  write_file("ceilings", "account,trunk,ceiling\nacme,,9\nacme,east,1")
-  report = run_command("ceilings {options}", input: log_header + log_rows.join("\n")).stdout
-  report.lines()[2].words().list()[5].to_int()
+  levels = report_on(["acme,,9", "acme,east,1"], log_rows, "ceilings {options}").levels
+  column = try levels.headings.words().list().find("rejected")
+  east = try levels.rows.first_where(row => row.starts_with("acme east "))
+  east.words().list()[column].to_int()
 }
 
-test "lost clears a call whose hangup is past the end of a stretch" with scenarios {
+test "lost clears a call whose hangup is past the end of a stretch" {
   day: List<Text> = [
     "2027-01-06T13:00:00Z,lon,setup,c1,acme,east",
     "2027-01-06T13:05:00Z,lon,setup,c2,acme,east",
     "2027-01-06T13:20:00Z,lon,hangup,c1,acme,east",
   ]
-  with_tool(() => {
-    expect rejected_with("--lost 180", day) == 1
-    expect rejected_with("--carry-over", day[..2]) == 1
-    expect rejected_with("--carry-over --lost 180", day[..2]) == 0
-  })
+  expect rejected_with("--lost 180", day) == 1
+  expect rejected_with("--carry-over", day[..2]) == 1
+  expect rejected_with("--carry-over --lost 180", day[..2]) == 0
 }
 
-test "a call is carried over if a cut leaves just its early or duplicate hangup" with scenarios {
+test "a call is carried over if a cut leaves just its early or duplicate hangup" {
   early: List<Text> = [
     "2027-01-06T13:00:00Z,lon,setup,c1,acme,east",
     "2027-01-06T13:01:00Z,lon,hangup,c1,acme,east",
@@ -1346,10 +1300,8 @@ test "a call is carried over if a cut leaves just its early or duplicate hangup"
     "2027-01-06T13:00:00Z,lon,setup,c1,acme,east",
     "2027-01-06T13:00:02Z,lon,hangup,c0,acme,east",
   ]
-  with_tool(() => {
-    expect rejected_with("--carry-over", early) == 0
-    expect rejected_with("--carry-over", early[..3]) == 1
-    expect rejected_with("--carry-over", duplicate) == 0
-    expect rejected_with("--carry-over", duplicate[1..]) == 1
-  })
+  expect rejected_with("--carry-over", early) == 0
+  expect rejected_with("--carry-over", early[..3]) == 1
+  expect rejected_with("--carry-over", duplicate) == 0
+  expect rejected_with("--carry-over", duplicate[1..]) == 1
 }
