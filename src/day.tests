@@ -1,8 +1,9 @@
-import system { FakeDisk }
 import time
+import server/scenarios
+import ./main { log_header, refusal, run_tool, sample_ceilings }
 import ./helpers { ceilings_of, day_of }
 
-with Fs, Disk, FileInfo, FileControl = FakeDisk.new()
+with scenarios
 
 fn acme_day(log: [Text], carries_over: Bool = false) -> Day {
   day_of(ceilings_of(["acme,,2", "acme,east,1", "acme,west,1"]), log, carries_over)
@@ -90,6 +91,16 @@ test "a row needs a time, a switch, an event and a call" {
     "2027-01-06T09:00:00Z,s1,hangup,,,",
   )
   expect acme_day([row]) fails Invalid { line: 2, .. }
+}
+
+test "the refusal of a bad event names the events that are allowed" {
+  event = each("BYE", "Setup", "hangup ", "")
+  problem = if event == "" { "is empty, but must be" } else { "must be" }
+  expect run_tool(
+    sample_ceilings,
+    "{log_header}2027-01-06T09:00:00Z,lon,{event},c1,,\n",
+    "ceilings",
+  ) == refusal("standard input:2: event: {problem} one of the allowed values (hangup, setup)")
 }
 
 test "each carried call starts once, by digest, ahead of the log's earliest record" {

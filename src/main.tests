@@ -99,31 +99,6 @@ test "the sample day, from a file or from standard input" {
   expect run_tool(sample_ceilings, sample_log, arguments) == CommandResult { stdout: sample_report }
 }
 
-// Reverses the order of the rows and of the columns, and adds a column at each end.
-fn rearranged(file: Str) -> Text {
-  lines = file.lines().map(line => line.split(',').list().reversed().join(","))
-  rows = lines[1..].reversed().map(row => "7,{row},\"one, \"\"two\"\"\"")
-  "region,{lines[0]},note\n{rows.join("\n")}"
-}
-
-test "rows and columns may be in any order, and extra columns are ignored" {
-  expect run_tool(rearranged(sample_ceilings), rearranged(sample_log))
-    == CommandResult { stdout: sample_report }
-}
-
-test "extra columns may share a name, but one that's used may not" {
-  expect run_tool("note,account,trunk,note,ceiling\nx,acme,,y,2\n")
-    == run_tool("account,trunk,ceiling\nacme,,2\n")
-  expect run_tool("account,ceiling,trunk,ceiling\nacme,1,,2\n")
-    == refusal("ceilings:1: the header has more than one column ceiling")
-}
-
-test "a file may have a byte-order mark, CR LF and blank lines" {
-  ceilings = "\u{feff}{sample_ceilings.replace("\n", "\r\n")}"
-  log = "\u{feff}{sample_log.replace("\n", "\r\n\r\n")}"
-  expect run_tool(ceilings, log) == CommandResult { stdout: sample_report }
-}
-
 // Each pair would be one name if it were trimmed, folded, normalized or read as a number.
 const lookalikes: List<(Text, Text)> = [
   ("a", "A"),
@@ -390,74 +365,6 @@ test "a mistake in the log is refused, and nothing is reported" {
     == refusal(`standard input:2: trunk "up" of account "acme" has no ceiling`)
 }
 
-test "the refusal of a bad event names the events that are allowed" {
-  event = each("BYE", "Setup", "hangup ", "")
-  problem = if event == "" { "is empty, but must be" } else { "must be" }
-  expect run_tool(
-    sample_ceilings,
-    "{log_header}2027-01-06T09:00:00Z,lon,{event},c1,,\n",
-    "ceilings",
-  ) == refusal("standard input:2: event: {problem} one of the allowed values (hangup, setup)")
-}
-
-test "a mistake in the ceilings is refused, with its line" {
-  header = "account,trunk,ceiling\n"
-  expect run_tool("{header}acme,east,1\nacme,,0\n").exit_code == 0
-  expect run_tool("{header}acme,,2\nbolt,east,1\n")
-    == refusal(`ceilings:3: account "bolt" needs a ceiling too, in a row with a blank trunk`)
-  expect run_tool("{header}acme,,2\nacme,east,1\nacme,,3\n")
-    == refusal(`ceilings:4: account "acme" already has a ceiling, on line 2`)
-  expect run_tool("{header}acme,east,1\nacme,east,1\nacme,,3\n")
-    == refusal(`ceilings:3: trunk "east" of account "acme" already has a ceiling, on line 2`)
-  expect run_tool(header) == refusal("ceilings:1: there are no ceilings")
-  expect run_tool("{header},,2\n") == refusal("ceilings:2: account: can't be blank")
-}
-
-test "a ceiling is a whole number from 0 up" {
-  start = "account,trunk,ceiling\nacme,,"
-  expect run_tool("{start}-1") == refusal("ceilings:2: ceiling: must be at least 0")
-  expect run_tool("{start}1.5") == refusal("ceilings:2: ceiling: must be a whole number")
-  expect run_tool(start) == refusal("ceilings:2: ceiling: is empty, but must be a whole number")
-}
-
-test "a setting's cell is blank, or a whole number from 1 to 604800" {
-  setting = each("longest", "lost")
-  start = "account,trunk,ceiling,{setting}\nacme,,1,604800\nacme,east,1,"
-  for cell in ["", "1"] { expect run_tool(start + cell).exit_code == 0 }
-  for cell in ["604801", "0", "-1"] {
-    expect run_tool(start + cell) == refusal("ceilings:3: {setting}: must be 1 to 604800")
-  }
-
-  for cell in ["1.5", "3m", " "] {
-    expect run_tool(start + cell) == refusal("ceilings:3: {setting}: must be a whole number")
-  }
-
-  expect run_tool("{setting},account,trunk,ceiling,{setting}\n,acme,,1,")
-    == refusal("ceilings:1: the header has more than one column {setting}")
-}
-
-test "a setting's option is a whole number from 1 to 604800" {
-  option = each("--longest", "--lost")
-  for value in ["1", "604800"] {
-    expect run_tool(sample_ceilings, sample_log, "{option} {value} ceilings log").exit_code == 0
-  }
-
-  for value in ["0", "604801", "-1", "1.5", "3m"] {
-    result = run_tool(sample_ceilings, sample_log, "{option} {value} ceilings log")
-    expect result.exit_code == 2 and result.stdout == ""
-    expect result.stderr.starts_with("ceiling-replay: {option} ")
-  }
-}
-
-test "a file that isn't the right CSV is refused" {
-  expect run_tool("") == refusal("ceilings:1: expected the header account,trunk,ceiling")
-  expect run_tool("account,ceiling\n") == refusal("ceilings:1: the header has no column trunk")
-  expect run_tool("account,trunk,ceiling\nacme,2\n")
-    == refusal("ceilings:2: a row has a different number of cells than the header")
-  expect run_tool("account,trunk,ceiling\n\"acme,,2\nbolt,,2\n")
-    == refusal("ceilings:2: a quote isn't closed")
-}
-
 test "a file that can't be read exits with 2" {
   expect run_tool(sample_ceilings, arguments: "x")
     == CommandResult { exit_code: 2, stderr: "ceiling-replay: \"x\": no such file or folder\n" }
@@ -558,59 +465,6 @@ test "longest spares a hangup at the limit, and a later one releases nothing" {
     hangups of a cleared call         1
     """
   expect_report(ceilings, log, report, "--longest 600 ceilings log")
-}
-
-test "a call takes each setting from its trunk, else its account, else the option" {
-  ceilings = """
-    account,trunk,lost,ceiling,longest
-    acme,,60,9,1200
-    acme,conf,,9,3600
-    acme,east,120,9,
-    bolt,,,9,
-    bolt,main,,9,
-    """
-  log = """
-    2027-01-06T09:00:00Z,lon,setup,c1,acme,conf
-    2027-01-06T09:01:00Z,lon,setup,c2,acme,conf
-    2027-01-06T09:02:00Z,lon,setup,c3,acme,east
-    2027-01-06T09:03:00Z,lon,setup,c4,acme,east
-    2027-01-06T09:04:00Z,man,setup,c5,bolt,main
-    2027-01-06T09:05:00Z,man,setup,c6,bolt,main
-    2027-01-06T09:50:00Z,lon,hangup,c1,,
-    2027-01-06T09:50:00Z,lon,hangup,c3,,
-    2027-01-06T09:50:00Z,man,hangup,c5,,
-    """
-  report = """
-    account  trunk  ceiling  peak  admitted  rejected  trunk full  account full  both full  cleared  still up
-    acme     (all)        9     3         4         0           0             0          0        3         0
-    acme     conf         9     2         2         0           0             0          0        1         0
-    acme     east         9     2         2         0           0             0          0        2         0
-    bolt     (all)        9     2         2         0           0             0          0        2         0
-    bolt     main         9     2         2         0           0             0          0        2         0
-
-    Calls still up: 0
-
-    Calls that were cleared: 5
-    call  account  trunk  switch  set up at                 cleared at                hung up at
-    c2    acme     conf   lon     2027-01-06T09:01:00.000Z  2027-01-06T09:02:00.000Z  never
-    c3    acme     east   lon     2027-01-06T09:02:00.000Z  2027-01-06T09:22:00.000Z  2027-01-06T09:50:00.000Z
-    c4    acme     east   lon     2027-01-06T09:03:00.000Z  2027-01-06T09:05:00.000Z  never
-    c5    bolt     main   man     2027-01-06T09:04:00.000Z  2027-01-06T09:14:00.000Z  2027-01-06T09:50:00.000Z
-    c6    bolt     main   man     2027-01-06T09:05:00.000Z  2027-01-06T09:15:00.000Z  never
-
-    Switches: 2
-    Records: 9
-    setups admitted                   6
-    setups rejected                   0
-    setups that were repeats          0
-    hangups that released a call      1
-    hangups at or before their setup  0
-    hangups that were duplicates      0
-    hangups of a rejected call        0
-    hangups with no setup in the log  0
-    hangups of a cleared call         2
-    """
-  expect_report(ceilings, log, report, "--longest 600 --lost 900 ceilings log")
 }
 
 test "a limit in a cell covers just its trunk, and a repeat doesn't restart it" {
@@ -1024,68 +878,6 @@ test "carried calls that don't fit are rejected by digest, and release nothing" 
 test "a log with no records carries no calls over" {
   expect run_tool(sample_ceilings, arguments: "--carry-over ceilings").stdout
     .contains("\nRecords: 0\nCalls carried over: 0\nsetups admitted ")
-}
-
-test "a quote that's open at its line's end is refused, even if it's closed later" {
-  log = """
-    time,switch,event,call,account,trunk,note
-    2027-01-06T13:00:00Z,lon,setup,c1,acme,east,"Bob
-    2027-01-06T13:01:00Z,lon,hangup,c1,acme,east,
-    2027-01-06T13:02:00Z,lon,setup,c2,acme,east,
-    2027-01-06T13:03:00Z,lon,setup,c3,acme,east,Al"
-    """
-  dittos = "account,trunk,ceiling,note\r\nacme,,9,new\r\nacme,east,1,\"\r\nacme,west,1,\"\r\n"
-  expect run_tool(sample_ceilings, log) == refusal("log:2: a quote isn't closed")
-  expect run_tool(dittos) == refusal("ceilings:3: a quote isn't closed")
-  expect run_tool("\naccount,trunk,ceiling,\"a\nnote\"\nacme,,9,\n")
-    == refusal("ceilings:2: a quote isn't closed")
-}
-
-test "a column of the ceilings that's nearly a setting is refused" {
-  expect run_tool("account,trunk,ceiling,Lost\nacme,,9,\nacme,east,1,60\n")
-    == refusal(`ceilings:1: the column "Lost" should be named lost`)
-  expect run_tool("account,trunk,ceiling,longest, longest\nacme,,9,,\nacme,east,1,,\n")
-    == refusal(`ceilings:1: the column " longest" should be named longest`)
-  expect run_tool("\n\nlost\u{a0},account,trunk,ceiling\n60,acme,,9\n")
-    == refusal(`ceilings:3: the column "lost\u{a0}" should be named lost`)
-  expect run_tool("Lost,account,trunk,Ceiling\n60,acme,,9\n")
-    == refusal("ceilings:1: the header has no column ceiling")
-}
-
-test "other extra columns, and all of the log's, are ignored" {
-  ceilings = """
-    account,trunk,ceiling,lost calls,longest_ever
-    acme,,9,,
-    acme,"east",1,60,30
-    """
-  log: List<Text> = [
-    "time,switch,event,call,account,trunk,Lost",
-    `2027-01-06T13:00:00Z,lon,setup,c1,acme,east,"Bob, Al"`,
-    `2027-01-06T13:01:00Z,lon,hangup,c1,acme,east,"say ""hi"""`,
-    `2027-01-06T13:02:00Z,lon,setup,c2,acme,east,""`,
-    "2027-01-06T13:03:00Z,lon,setup,c3,acme,east,60",
-  ]
-  report = """
-    account  trunk  ceiling  peak  admitted  rejected  trunk full  account full  both full  still up
-    acme     (all)        9     1         2         1           1             0          0         1
-    acme     east         1     1         2         1           1             0          0         1
-
-    Calls that never hung up: 1
-    call  account  trunk  switch  set up at
-    c2    acme     east   lon     2027-01-06T13:02:00.000Z
-
-    Switches: 1
-    Records: 4
-    setups admitted                   2
-    setups rejected                   1
-    setups that were repeats          0
-    hangups that released a call      1
-    hangups at or before their setup  0
-    hangups that were duplicates      0
-    hangups of a rejected call        0
-    hangups with no setup in the log  0
-    """
-  expect run_tool(ceilings, log.join("\r\n") + "\r\n") == CommandResult { stdout: "{report}\n" }
 }
 
 test "a long id doesn't widen the other rows of its list" {

@@ -1,6 +1,41 @@
-import system { FakeDisk }
+import server/scenarios { CommandResult }
+import ./main { refusal, run_tool, sample_ceilings, sample_log, sample_report }
 
-with Fs, Disk, FileInfo, FileControl = FakeDisk.new()
+with scenarios
+
+// Reverses the order of the rows and of the columns, and adds a column at each end.
+fn rearranged(file: Str) -> Text {
+  lines = file.lines().map(line => line.split(',').list().reversed().join(","))
+  rows = lines[1..].reversed().map(row => "7,{row},\"one, \"\"two\"\"\"")
+  "region,{lines[0]},note\n{rows.join("\n")}"
+}
+
+test "rows and columns may be in any order, and extra columns are ignored" {
+  expect run_tool(rearranged(sample_ceilings), rearranged(sample_log))
+    == CommandResult { stdout: sample_report }
+}
+
+test "extra columns may share a name, but one that's used may not" {
+  expect run_tool("note,account,trunk,note,ceiling\nx,acme,,y,2\n")
+    == run_tool("account,trunk,ceiling\nacme,,2\n")
+  expect run_tool("account,ceiling,trunk,ceiling\nacme,1,,2\n")
+    == refusal("ceilings:1: the header has more than one column ceiling")
+}
+
+test "a file may have a byte-order mark, CR LF and blank lines" {
+  ceilings = "\u{feff}{sample_ceilings.replace("\n", "\r\n")}"
+  log = "\u{feff}{sample_log.replace("\n", "\r\n\r\n")}"
+  expect run_tool(ceilings, log) == CommandResult { stdout: sample_report }
+}
+
+test "a file that isn't the right CSV is refused" {
+  expect run_tool("") == refusal("ceilings:1: expected the header account,trunk,ceiling")
+  expect run_tool("account,ceiling\n") == refusal("ceilings:1: the header has no column trunk")
+  expect run_tool("account,trunk,ceiling\nacme,2\n")
+    == refusal("ceilings:2: a row has a different number of cells than the header")
+  expect run_tool("account,trunk,ceiling\n\"acme,,2\nbolt,,2\n")
+    == refusal("ceilings:2: a quote isn't closed")
+}
 
 data Entry { name: Text }
 
@@ -82,4 +117,19 @@ test "each line is one row, or is blank, or is refused" (extra_column: Cell, lin
 
 test "an open quote is the reason given, even if the next line has a mistake too" {
   expect_lines(:plain, [:as_extra(:ditto), :as_name(:closing)], "\n", "")
+}
+
+test "a quote that's open at its line's end is refused, even if it's closed later" {
+  log = """
+    time,switch,event,call,account,trunk,note
+    2027-01-06T13:00:00Z,lon,setup,c1,acme,east,"Bob
+    2027-01-06T13:01:00Z,lon,hangup,c1,acme,east,
+    2027-01-06T13:02:00Z,lon,setup,c2,acme,east,
+    2027-01-06T13:03:00Z,lon,setup,c3,acme,east,Al"
+    """
+  dittos = "account,trunk,ceiling,note\r\nacme,,9,new\r\nacme,east,1,\"\r\nacme,west,1,\"\r\n"
+  expect run_tool(sample_ceilings, log) == refusal("log:2: a quote isn't closed")
+  expect run_tool(dittos) == refusal("ceilings:3: a quote isn't closed")
+  expect run_tool("\naccount,trunk,ceiling,\"a\nnote\"\nacme,,9,\n")
+    == refusal("ceilings:2: a quote isn't closed")
 }
