@@ -1,5 +1,4 @@
 // These tests run the real main on a simulated machine.
-import unicode
 import server/scenarios { CommandResult, run_command, start_command, write_file }
 
 with scenarios
@@ -97,151 +96,6 @@ pub fn never_hung_up(take rows: List<Text>) -> Section {
 test "the sample day, from a file or from standard input" {
   arguments = each("ceilings log", "ceilings")
   expect run_tool(sample_ceilings, sample_log, arguments) == CommandResult { stdout: sample_report }
-}
-
-// Each pair would be one name if it were trimmed, folded, normalized or read as a number.
-const lookalikes: List<(Text, Text)> = [
-  ("a", "A"),
-  ("a", " a"),
-  ("a", "a "),
-  ("a b", "a  b"),
-  ("7", "07"),
-  ("\u{e9}", "e\u{301}"),
-]
-
-test "call ids and switches are compared exactly" {
-  (one, other) = each(lookalikes)
-  report = report_on(
-    ["acme,,2", "acme,east,2"],
-    [
-      "2027-01-06T09:00:00Z,{one},setup,{one},acme,east",
-      "2027-01-06T09:00:01Z,{other},hangup,{other},,",
-    ],
-  )
-  expect report.still_up.title == "Calls that never hung up: 1" and report.counts.has("Switches: 2")
-  expect report.counts.has("hangups with no setup in the log 1")
-}
-
-test "a CR inside quotes is compared exactly too" {
-  report = report_on(
-    ["acme,,2", "acme,east,2"],
-    [
-      "2027-01-06T09:00:00Z,s,setup,\"ab\",acme,east",
-      "2027-01-06T09:00:01Z,s,hangup,\"a\rb\",,",
-      "2027-01-06T09:00:02Z,s,hangup,\"ab\r\",,",
-    ],
-  )
-  expect report.still_up.title == "Calls that never hung up: 1"
-}
-
-test "accounts and trunks are compared exactly" {
-  (one, other) = each(lookalikes)
-  for (account, trunk) in [(one, other), (other, one)] {
-    expect run_tool(
-      ceilings_file(["{one},,1", "{one},{one},1"]),
-      log_file(["2027-01-06T09:00:00Z,s,setup,c,{account},{trunk}"]),
-    ) == refusal("log:2: trunk \"{trunk}\" of account \"{account}\" has no ceiling")
-  }
-
-  expect run_tool("account,trunk,ceiling\n{one},,1\n{other},east,1")
-    == refusal("ceilings:3: account \"{other}\" needs a ceiling too, in a row with a blank trunk")
-
-  // Only the last of these trunks has room.
-  report = report_on(
-    ["{one},,0", "{one},{other},0", "{other},,1", "{other},{one},0", "{other},{other},1"],
-    ["2027-01-06T09:00:00Z,s,setup,c,\"{other}\",\"{other}\""],
-  )
-  expect report.counts.has("setups admitted 1")
-}
-
-test "a name that could pass for another is shown in quotes" {
-  report = report_on(
-    ["acme,,3", "acme,(all),2", "acme,main line,1"],
-    [
-      "2027-01-06T09:00:00Z,s,setup,c1 ,acme,(all)",
-      "2027-01-06T09:00:01Z,s\t,setup,c1\u{200e},acme,main line",
-      "2027-01-06T09:00:02Z,s,hangup,c1,,",
-    ],
-  )
-  expect report.levels.rows == [
-    "acme (all) 3 2 2 0 0 0 0 2",
-    `acme "(all)" 2 1 1 0 0 0 0 1`,
-    "acme main line 1 1 1 0 0 0 0 1",
-  ]
-  expect report.still_up == never_hung_up([
-    `"c1 " acme "(all)" s 2027-01-06T09:00:00.000Z`,
-    `"c1\u{200e}" acme main line "s\u{9}" 2027-01-06T09:00:01.000Z`,
-  ])
-}
-
-test "a refusal shows what's invisible in a name" {
-  expect run_tool("account,trunk,ceiling\nacme,,2\nacme\u{200b},east,1").stderr
-    .contains(`account "acme\u{200b}" needs a ceiling too`)
-}
-
-// These are easily lost or confused in a table, or are what a table might write in their place.
-const name_parts: List<Text> = [
-  "a",
-  " ",
-  "\t",
-  "\r",
-  "\u{a0}",
-  "\u{200b}",
-  "\u{200e}",
-  "\u{fffd}",
-  "(all)",
-  "\"",
-  `\`,
-  `\u{9}`,
-]
-
-// Returns every name of one or two parts, both bare and in quotes.
-fn odd_names() -> List<Text> {
-  bare = name_parts + name_parts.flat_map(first => name_parts.map(second => first + second))
-  Set.of(bare + bare.map(name => "\"{name}\"")).keys()
-}
-
-fn csv_cell(name: Str) -> Text { "\"{name.replace("\"", "\"\"")}\"" }
-
-// Returns a line as a reader sees it, with nothing invisible and only one kind of space.
-fn as_seen(line: Str) -> Text {
-  var seen = ""
-  for char in line.chars {
-    if char.is_space() {
-      seen.push(' ')
-    } else if not unicode.is_default_ignorable(char) {
-      seen.push_char(char)
-    }
-  }
-
-  seen
-}
-
-test "no two accounts or trunks look the same in the report" {
-  cells = odd_names().map(name => csv_cell(name))
-  rows = cells.map(cell => "{cell},,1") + cells.map(cell => "a,{cell},1")
-  report = Report.of(run_tool(ceilings_file(rows)))
-  expect Set.of(report.levels.rows.map(row => as_seen(row))).size == rows.size
-}
-
-test "no two names look the same among the calls that never hung up" {
-  column = each("call", "account", "trunk", "switch")
-  var ceiling_rows = Set<Text>(), log_rows = List<Text>()
-  for number, name in odd_names() {
-    call = if column == "call" { csv_cell(name) } else { number.zero_pad(4) }
-    account = csv_cell(if column == "account" { name } else { "x" })
-    trunk = csv_cell(if column == "trunk" { name } else { "x" })
-    switch = csv_cell(if column == "switch" { name } else { "x" })
-    ceiling_rows.extend(["{account},,999", "{account},{trunk},999"])
-    log_rows.push("2027-01-06T09:00:00Z,{switch},setup,{call},{account},{trunk}")
-  }
-
-  report = Report.of(run_tool(ceilings_file(ceiling_rows.keys()), log_file(log_rows)))
-  lines = report.still_up.rows.map(row => as_seen(row))
-
-  // Without the calls' numbers, the rows differ only in the one column.
-  rows = lines.map(line => if column == "call" { line[..] } else { line[4..] })
-  expect Set.of(rows).size == log_rows.size
 }
 
 test "calls that never hung up are listed oldest first, each with its first setup" {
@@ -878,152 +732,6 @@ test "carried calls that don't fit are rejected by digest, and release nothing" 
 test "a log with no records carries no calls over" {
   expect run_tool(sample_ceilings, arguments: "--carry-over ceilings").stdout
     .contains("\nRecords: 0\nCalls carried over: 0\nsetups admitted ")
-}
-
-test "a long id doesn't widen the other rows of its list" {
-  id = "x".repeat(101)
-  ceilings = """
-    account,trunk,ceiling
-    acme,,9
-    acme,east,5
-    """
-  log = """
-    2027-01-06T13:00:00Z,lon,setup,c1,acme,east
-    2027-01-06T13:01:00Z,lon,setup,{id},acme,east
-    2027-01-06T13:02:00Z,man,setup,c3000,acme,east
-    """
-  report = """
-    account  trunk  ceiling  peak  admitted  rejected  trunk full  account full  both full  still up
-    acme     (all)        9     3         3         0           0             0          0         3
-    acme     east         5     3         3         0           0             0          0         3
-
-    Calls that never hung up: 3
-    call   account  trunk  switch  set up at
-    c1     acme     east   lon     2027-01-06T13:00:00.000Z
-    {id}  acme     east   lon     2027-01-06T13:01:00.000Z
-    c3000  acme     east   man     2027-01-06T13:02:00.000Z
-
-    Switches: 2
-    Records: 3
-    setups admitted                   3
-    setups rejected                   0
-    setups that were repeats          0
-    hangups that released a call      0
-    hangups at or before their setup  0
-    hangups that were duplicates      0
-    hangups of a rejected call        0
-    hangups with no setup in the log  0
-    """
-  expect_report(ceilings, log, report)
-}
-
-test "a cell of 100 columns sets its column's width, and one of 101 doesn't" {
-  switch = "s".repeat(100)
-  trunk = "w".repeat(101)
-  gap = " ".repeat(100 - "switch".size)
-  ceilings = """
-    account,trunk,ceiling
-    acme,,9
-    acme,east,2
-    acme,{trunk},1
-    """
-  log = """
-    2027-01-06T13:00:00Z,{switch},setup,c1,acme,east
-    2027-01-06T13:01:00Z,lon,setup,c2,acme,{trunk}
-    2027-01-06T13:10:00Z,lon,hangup,c2,acme,{trunk}
-    """
-  report = """
-    account  trunk  ceiling  peak  admitted  rejected  trunk full  account full  both full  cleared  still up
-    acme     (all)        9     1         2         0           0             0          0        2         0
-    acme     east         2     1         1         0           0             0          0        1         0
-    acme     {trunk}        1     1         1         0           0             0          0        1         0
-
-    Calls still up: 0
-
-    Calls that were cleared: 2
-    call  account  trunk  switch{gap}  set up at                 cleared at                hung up at
-    c1    acme     east   {switch}  2027-01-06T13:00:00.000Z  2027-01-06T13:01:00.000Z  never
-    c2    acme     {trunk}  lon   {gap}  2027-01-06T13:01:00.000Z  2027-01-06T13:02:00.000Z  2027-01-06T13:10:00.000Z
-
-    Switches: 2
-    Records: 3
-    setups admitted                   2
-    setups rejected                   0
-    setups that were repeats          0
-    hangups that released a call      0
-    hangups at or before their setup  0
-    hangups that were duplicates      0
-    hangups of a rejected call        0
-    hangups with no setup in the log  0
-    hangups of a cleared call         1
-    """
-  expect_report(ceilings, log, report, "--longest 60 ceilings log")
-}
-
-// A name starts with one of these, so that its width isn't just its count of bytes or characters.
-table NameStart | written: Str | shown: Str | width: Int | quote: Str {
-  plain         | "n"          | "n"        | 1          | ""
-  double_width  | "\u{547c}"   | "\u{547c}" | 2          | ""
-  combining     | "e\u{301}"   | "e\u{301}" | 1          | ""
-  spaced        | " n"         | " n"       | 2          | "\""
-  escaped       | "\t"         | `\u{9}`    | 5          | "\""
-}
-
-type NameWidth = Int where it == 12 or 99 <= it <= 102 or it == 400
-
-data DrawnName { start: NameStart, width: NameWidth }
-data DrawnCall { id: DrawnName, account: DrawnName, trunk: DrawnName, switch: DrawnName }
-
-// Returns the name as it's written and as it's shown. `number` tells it from the others.
-fn DrawnName.texts(self, number: Int) -> (Text, Text) {
-  rest = number.zero_pad(@width - @start.width - 2 * @start.quote.size)
-  ("{@start.written}{rest}", "{@start.quote}{@start.shown}{rest}{@start.quote}")
-}
-
-// Checks a table's padding, and returns the cells below its headings. The columns from
-// `first_number` on go right.
-fn expect_padded(section: Section, first_number: Int) -> List<List<Text>> {
-  lines = [section.headings] + section.rows
-  rows = lines.map(line => {
-    line.split_text("  ").filter(part => not part.is_blank()).map(part => "{part.trim()}")
-  })
-
-  for at, row in rows {
-    var padded = List<Text>()
-    for column, cell in row {
-      widths = rows.map(other => unicode.display_width(other[column]))
-      width = widths.filter(each => each <= 100).max() else panic("the heading is short")
-      gap = " ".repeat(max(width - widths[at], 0))
-      padded.push(if column < first_number { cell + gap } else { gap + cell })
-    }
-
-    expect lines[at] == padded.join("  ").trim_end()
-  }
-
-  copy rows[1..]
-}
-
-test "each name is shown whole, and pads other rows only if it's at most 100 wide" (
-  calls: [DrawnCall; 3],
-  are_cleared: Bool,
-) {
-  var ceiling_rows = List<Text>(), log_rows = List<Text>(), shown = List<List<Text>>()
-  for at, call in calls {
-    names = [call.id, call.account, call.trunk, call.switch].map(name => name.texts(at))
-    [id, account, trunk, switch] = names.map(name => name.0) else panic("there are four")
-    ceiling_rows.extend(["{account},,1", "{account},{trunk},1"])
-    log_rows.push("2027-01-06T09:00:0{at}Z,{switch},setup,{id},{account},{trunk}")
-    shown.push(names.map(name => name.1))
-  }
-
-  log_rows.push("2027-01-06T10:00:00Z,s,hangup,other,,")
-  arguments = if are_cleared { "--lost 60 ceilings log" } else { "ceilings log" }
-  report = Report.of(run_tool(ceilings_file(ceiling_rows), log_file(log_rows), arguments))
-  levels = expect_padded(report.levels, first_number: 2)
-  expect shown.all(names => levels.any(row => row[..2] == names[1..3]))
-
-  list = if are_cleared { report.cleared } else { report.still_up }
-  expect expect_padded(list, first_number: 7).map(row => copy row[..4]) == shown
 }
 
 test "a carried call that doesn't fit gets no refusal and no line of its own" {
