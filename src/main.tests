@@ -1,4 +1,5 @@
-// These tests run the real main on a simulated machine.
+// Runs the real main on a simulated machine, for the end-to-end tests of every module. The tests
+// here are of the command itself: its streams and its exit codes.
 import server/scenarios { CommandResult, run_command, start_command, write_file }
 
 with scenarios
@@ -96,121 +97,6 @@ pub fn never_hung_up(take rows: List<Text>) -> Section {
 test "the sample day, from a file or from standard input" {
   arguments = each("ceilings log", "ceilings")
   expect run_tool(sample_ceilings, sample_log, arguments) == CommandResult { stdout: sample_report }
-}
-
-test "calls that never hung up are listed oldest first, each with its first setup" {
-  report = report_on(
-    ["b,,9", "b,x,9", "a,,9", "a,y,1", "a,x,9"],
-    [
-      "2027-01-06T09:00:09Z,s0,setup,repeated,a,x",
-      "2027-01-06T09:00:02Z,s1,setup,rejected,a,y",
-      "2027-01-06T09:00:00Z,s2,setup,ended,b,x",
-      "2027-01-06T09:00:05Z,s2,hangup,ended,,",
-      "2027-01-06T09:00:04.000001Z,s3,setup,tied,b,x",
-      "2027-01-06T09:00:04.000001Z,s0,setup,tied,b,x",
-      "2027-01-06T09:00:03Z,s4,setup,repeated,a,x",
-      "2027-01-06T10:00:01+01:00,s5,setup,oldest,a,y",
-    ],
-  )
-  expect report.still_up == never_hung_up([
-    "oldest a y s5 2027-01-06T09:00:01.000Z",
-    "repeated a x s4 2027-01-06T09:00:03.000Z",
-    "tied b x s3 2027-01-06T09:00:04.000001Z",
-  ])
-}
-
-// By their SHA-256 digests, the ids in the next tests go c4, c6, c3, c8, c9, c2, c5, c1, c7.
-test "tied setups get places by their ids' digests, on one switch or two" {
-  ceilings: List<Text> = ["acme,,2", "acme,busy,9", "acme,quiet,9"]
-  busy = ["c3", "c6", "c4"].map(call => "2027-01-06T09:00:00Z,lon,setup,{call},acme,busy")
-  on_two = busy + ["2027-01-06T09:00:00Z,man,setup,c7,acme,quiet"]
-  on_one = ["2027-01-06T09:00:00Z,lon,setup,c7,acme,quiet"] + busy
-  report = report_on(ceilings, each(on_two, on_one))
-  expect report.levels.rows
-    == ["acme (all) 2 2 2 2 0 2 0 2", "acme busy 9 2 2 1 0 1 0 2", "acme quiet 9 0 0 1 0 1 0 0"]
-  expect report.still_up == never_hung_up([
-    "c4 acme busy lon 2027-01-06T09:00:00.000Z",
-    "c6 acme busy lon 2027-01-06T09:00:00.000Z",
-  ])
-}
-
-test "in a tie, a hangup frees its place first, and a rejected setup takes none" {
-  report = report_on(
-    ["acme,,2", "acme,east,1", "acme,west,2"],
-    [
-      "2027-01-06T08:59:00Z,lon,setup,c1,acme,east",
-      "2027-01-06T09:00:00Z,man,setup,c2,acme,west",
-      "2027-01-06T09:00:00Z,man,setup,c3,acme,west",
-      "2027-01-06T09:00:00Z,lon,setup,c6,acme,east",
-      "2027-01-06T09:00:00Z,lon,setup,c4,acme,east",
-      "2027-01-06T09:00:00Z,gla,hangup,c1,,",
-    ],
-  )
-  expect report.levels.rows
-    == ["acme (all) 2 2 3 2 1 1 0 2", "acme east 1 1 2 1 1 0 0 1", "acme west 2 1 1 1 0 1 0 1"]
-  expect report.still_up == never_hung_up([
-    "c4 acme east lon 2027-01-06T09:00:00.000Z",
-    "c3 acme west man 2027-01-06T09:00:00.000Z",
-  ])
-}
-
-test "a setup that's a microsecond earlier goes first, whatever its digest" {
-  report = report_on(
-    ["acme,,2", "acme,east,2", "acme,west,2"],
-    [
-      "2027-01-06T09:00:00.000001Z,lon,setup,c2,acme,east",
-      "2027-01-06T10:00:00.000001+01:00,man,setup,c9,acme,west",
-      "2027-01-06T09:00:00Z,lon,setup,c7,acme,east",
-      "2027-01-06T09:01:00Z,lon,hangup,c7,,",
-      "2027-01-06T09:01:00Z,lon,hangup,c2,,",
-      "2027-01-06T09:01:00Z,man,hangup,c9,,",
-    ],
-  )
-  expect report.levels.rows
-    == ["acme (all) 2 2 2 1 0 1 0 0", "acme east 2 1 1 1 0 1 0 0", "acme west 2 1 1 0 0 0 0 0"]
-}
-
-test "in a tie, a call that has hung up holds no place, and a repeat takes none" {
-  report = report_on(
-    ["acme,,1", "acme,east,1", "acme,west,1"],
-    [
-      "2027-01-06T09:00:00Z,man,setup,c6,acme,west",
-      "2027-01-06T09:00:00Z,lon,setup,c8,acme,east",
-      "2027-01-06T09:00:00Z,gla,setup,c6,acme,west",
-      "2027-01-06T09:00:00Z,lon,setup,c4,acme,east",
-      "2027-01-06T09:00:00Z,lon,hangup,c4,,",
-      "2027-01-06T09:00:00Z,man,hangup,c4,,",
-    ],
-  )
-  expect report.levels.rows
-    == ["acme (all) 1 1 2 1 0 1 0 1", "acme east 1 1 1 1 0 1 0 0", "acme west 1 1 1 0 0 0 0 1"]
-  expect report.still_up == never_hung_up(["c6 acme west man 2027-01-06T09:00:00.000Z"])
-  expect report.counts.has("setups that were repeats 1")
-}
-
-test "tied calls that never hung up are listed by digest, across accounts" {
-  report = report_on(
-    ["acme,,5", "acme,east,5", "bolt,,5", "bolt,main,5"],
-    [
-      "2027-01-06T09:00:01Z,lon,setup,c4,acme,east",
-      "2027-01-06T09:00:00Z,lon,setup,c1,acme,east",
-      "2027-01-06T09:00:00Z,lon,setup,c2,acme,east",
-      "2027-01-06T09:00:00Z,man,setup,c5,bolt,main",
-      "2027-01-06T09:00:00Z,man,setup,c3,bolt,main",
-    ],
-  )
-  expect report.still_up == never_hung_up([
-    "c3 bolt main man 2027-01-06T09:00:00.000Z",
-    "c2 acme east lon 2027-01-06T09:00:00.000Z",
-    "c5 bolt main man 2027-01-06T09:00:00.000Z",
-    "c1 acme east lon 2027-01-06T09:00:00.000Z",
-    "c4 acme east lon 2027-01-06T09:00:01.000Z",
-  ])
-}
-
-test "a day with no calls has none that never hung up" {
-  expect Report.of(run_tool(sample_ceilings)).still_up
-    == Section { title: "Calls that never hung up: 0" }
 }
 
 test "a mistake in the log is refused, and nothing is reported" {
