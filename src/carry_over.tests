@@ -180,6 +180,37 @@ test "a log with no records carries no calls over" {
     .contains("\nRecords: 0\nCalls carried over: 0\nsetups admitted ")
 }
 
+test "a log with no records still has every part of the report that its options add" {
+  ceilings = """
+    account,trunk,ceiling
+    acme,,9
+    acme,east,1
+    """
+  report = """
+    account  trunk  ceiling  peak  admitted  rejected  trunk full  account full  both full  cleared  still up
+    acme     (all)        9     0         0         0           0             0          0        0         0
+    acme     east         1     0         0         0           0             0          0        0         0
+
+    Calls still up: 0
+
+    Calls that were cleared: 0
+
+    Switches: 0
+    Records: 0
+    Calls carried over: 0
+    setups admitted                   0
+    setups rejected                   0
+    setups that were repeats          0
+    hangups that released a call      0
+    hangups at or before their setup  0
+    hangups that were duplicates      0
+    hangups of a rejected call        0
+    hangups with no setup in the log  0
+    hangups of a cleared call         0
+    """
+  expect_report(ceilings, "", report, "--carry-over --lost 60 ceilings")
+}
+
 test "a carried call on a trunk with no ceiling, or on two trunks, is refused" {
   on_unknown = """
     2027-01-06T13:00:00Z,lon,setup,c2,acme,east

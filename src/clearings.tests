@@ -183,6 +183,46 @@ test "clearings at the day's last instant happen, and are listed by digest" {
   expect_report(ceilings, log, report, "--lost 60 ceilings log")
 }
 
+test "one stray time moves the log's start, and so clears a carried call" {
+  ceilings = """
+    account,trunk,ceiling
+    acme,,9
+    acme,east,1
+    """
+  log = """
+    2027-01-06T13:00:00Z,lon,setup,c2,acme,east
+    2027-01-06T13:05:00Z,lon,hangup,c1,acme,east
+    2027-01-06T00:00:07Z,gla,hangup,c0,,
+    """
+  report = """
+    account  trunk  ceiling  peak  admitted  rejected  trunk full  account full  both full  cleared  still up
+    acme     (all)        9     1         2         0           0             0          0        1         1
+    acme     east         1     1         2         0           0             0          0        1         1
+
+    Calls still up: 1
+    call  account  trunk  switch  set up at
+    c2    acme     east   lon     2027-01-06T13:00:00.000Z
+
+    Calls that were cleared: 1
+    call  account  trunk  switch   set up at  cleared at                hung up at
+    c1    acme     east   unknown  unknown    2027-01-06T01:00:07.000Z  2027-01-06T13:05:00.000Z
+
+    Switches: 2
+    Records: 3
+    Calls carried over: 1
+    setups admitted                   1
+    setups rejected                   0
+    setups that were repeats          0
+    hangups that released a call      0
+    hangups at or before their setup  0
+    hangups that were duplicates      0
+    hangups of a rejected call        0
+    hangups with no setup in the log  1
+    hangups of a cleared call         1
+    """
+  expect_report(ceilings, log, report, "--carry-over --longest 3600 ceilings log")
+}
+
 fn clearings_in(options: Settings, log: [Text], carries_over: Bool = false) -> List<Text> {
   day = day_of(ceilings_with(options, ["acme,,9,,", "acme,east,9,,"]), log, carries_over)
   expect day.row_count() == log.size

@@ -106,7 +106,7 @@ test "a mistake in the log is refused, and nothing is reported" {
 }
 
 test "a file that can't be read exits with 2" {
-  expect run_tool(sample_ceilings, arguments: "x")
+  expect run_tool(sample_ceilings, arguments: each("x", "ceilings x"))
     == CommandResult { exit_code: 2, stderr: "ceiling-replay: \"x\": no such file or folder\n" }
 }
 

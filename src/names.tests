@@ -1,6 +1,8 @@
 // How names and ids are compared, and how they're shown.
 import server/scenarios
-import ./main { Report, ceilings_file, log_file, never_hung_up, refusal, report_on, run_tool }
+import ./main {
+  Report, ceilings_file, expect_report, log_file, never_hung_up, refusal, report_on, run_tool,
+}
 
 with scenarios
 
@@ -77,6 +79,43 @@ test "a name that could pass for another is shown in quotes" {
     `"c1 " acme "(all)" s 2027-01-06T09:00:00.000Z`,
     `"c1\u{200e}" acme main line "s\u{9}" 2027-01-06T09:00:01.000Z`,
   ])
+}
+
+test "names in quotes line up with the others" {
+  ceilings = """
+    account,trunk,ceiling
+    acme,,3
+    acme,main line,1
+    acme,(all),2
+    """
+  log = """
+    2027-01-06T13:00:00Z,lon,setup,c1 ,acme,(all)
+    2027-01-06T13:01:00Z,lon,setup,c1\u{200b},acme,main line
+    2027-01-06T13:02:00Z,lon,hangup,c1,,
+    """
+  report = """
+    account  trunk      ceiling  peak  admitted  rejected  trunk full  account full  both full  still up
+    acme     (all)            3     2         2         0           0             0          0         2
+    acme     "(all)"          2     1         1         0           0             0          0         1
+    acme     main line        1     1         1         0           0             0          0         1
+
+    Calls that never hung up: 2
+    call          account  trunk      switch  set up at
+    "c1 "         acme     "(all)"    lon     2027-01-06T13:00:00.000Z
+    "c1\\u\{200b\}"  acme     main line  lon     2027-01-06T13:01:00.000Z
+
+    Switches: 1
+    Records: 3
+    setups admitted                   2
+    setups rejected                   0
+    setups that were repeats          0
+    hangups that released a call      0
+    hangups at or before their setup  0
+    hangups that were duplicates      0
+    hangups of a rejected call        0
+    hangups with no setup in the log  1
+    """
+  expect_report(ceilings, log, report)
 }
 
 test "a refusal shows what's invisible in a name" {

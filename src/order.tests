@@ -1,6 +1,6 @@
 // The order in which records are played.
 import server/scenarios
-import ./main { never_hung_up, report_on }
+import ./main { expect_report, never_hung_up, report_on }
 
 with scenarios
 
@@ -71,4 +71,41 @@ test "in a tie, a call that has hung up holds no place, and a repeat takes none"
     == ["acme (all) 1 1 2 1 0 1 0 1", "acme east 1 1 1 1 0 1 0 0", "acme west 1 1 1 0 0 0 0 1"]
   expect report.still_up == never_hung_up(["c6 acme west man 2027-01-06T09:00:00.000Z"])
   expect report.counts.has("setups that were repeats 1")
+}
+
+test "a leap second ties with the second after it, as do times within a microsecond" {
+  ceilings = """
+    account,trunk,ceiling
+    acme,,9
+    acme,east,1
+    acme,west,1
+    """
+  log = """
+    2016-12-31T23:59:60.0000001Z,lon,setup,c7,acme,east
+    2017-01-01T00:00:00.0000009Z,man,setup,c4,acme,east
+    2017-01-01T00:00:00.0000019Z,man,setup,c1,acme,west
+    """
+  report = """
+    account  trunk  ceiling  peak  admitted  rejected  trunk full  account full  both full  still up
+    acme     (all)        9     2         2         1           1             0          0         2
+    acme     east         1     1         1         1           1             0          0         1
+    acme     west         1     1         1         0           0             0          0         1
+
+    Calls that never hung up: 2
+    call  account  trunk  switch  set up at
+    c4    acme     east   man     2017-01-01T00:00:00.000Z
+    c1    acme     west   man     2017-01-01T00:00:00.000001Z
+
+    Switches: 2
+    Records: 3
+    setups admitted                   2
+    setups rejected                   1
+    setups that were repeats          0
+    hangups that released a call      0
+    hangups at or before their setup  0
+    hangups that were duplicates      0
+    hangups of a rejected call        0
+    hangups with no setup in the log  0
+    """
+  expect_report(ceilings, log, report)
 }

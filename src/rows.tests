@@ -28,6 +28,47 @@ test "a file may have a byte-order mark, CR LF and blank lines" {
   expect run_tool(ceilings, log) == CommandResult { stdout: sample_report }
 }
 
+test "a byte-order mark may come before any column, and a blank line before the first row" {
+  ceilings = """
+    \u{feff}ceiling,trunk,account
+
+    5,west,acme
+    0,east,acme
+    1,,acme
+    """
+  log = """
+    \u{feff}call,event,trunk,account,switch,time
+    c1,setup,east,acme,lon,2027-01-06T13:00:00Z
+
+    c2,setup,west,acme,man,2027-01-06T13:01:00Z
+    c3,setup,west,acme,man,2027-01-06T13:02:00Z
+    c4,setup,east,acme,lon,2027-01-06T13:03:00Z
+    c1,hangup,,,lon,2027-01-06T13:04:00Z
+    """
+  report = """
+    account  trunk  ceiling  peak  admitted  rejected  trunk full  account full  both full  still up
+    acme     (all)        1     1         1         3           1             1          1         1
+    acme     east         0     0         0         2           1             0          1         0
+    acme     west         5     1         1         1           0             1          0         1
+
+    Calls that never hung up: 1
+    call  account  trunk  switch  set up at
+    c2    acme     west   man     2027-01-06T13:01:00.000Z
+
+    Switches: 2
+    Records: 5
+    setups admitted                   1
+    setups rejected                   3
+    setups that were repeats          0
+    hangups that released a call      0
+    hangups at or before their setup  0
+    hangups that were duplicates      0
+    hangups of a rejected call        1
+    hangups with no setup in the log  0
+    """
+  expect run_tool(ceilings, log) == CommandResult { stdout: "{report}\n" }
+}
+
 test "a file that isn't the right CSV is refused" {
   expect run_tool("") == refusal("ceilings:1: expected the header account,trunk,ceiling")
   expect run_tool("account,ceiling\n") == refusal("ceilings:1: the header has no column trunk")
