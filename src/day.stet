@@ -280,12 +280,8 @@ fn Day.carry_over(edit self, hangups: [NamedHangup], ceilings: Ceilings) {
       fail Invalid { line: hangup.line, message }
     }
 
-    @routes.value_at(hangup.call) = route
-
     // Its own switch isn't known, so it goes to the replayer of the log's earliest record.
-    record = Record { ..first, event: :carry_over, call: hangup.call }
-    @records.push(record)
-    @as_added = proof_only(@as_added + [record])
+    @push(Record { ..first, event: :carry_over, call: hangup.call }, route)
   }
 }
 
@@ -307,8 +303,13 @@ fn Day.add_clearings(edit self, ceilings: Ceilings) {
   claim every start in @records { clearings.covers(@records, self, ceilings, start) }
 
   due = clearings.schedule(self, ceilings)
-  @as_added = proof_only(@as_added + due)
-  @records.append(due)
+  for at, clearing in due {
+    invariant @records == old @records + due[..at]
+    invariant identical(@routes, old @routes) and identical(@switches, old @switches)
+
+    @push(clearing)
+  }
+
   proof clearings.due_by_the_log_alone(old self, self, ceilings)
 }
 
@@ -386,19 +387,27 @@ fn Day.add(edit self, row: Row, line: Int, ceilings: Ceilings) {
   claim fails == (row.event == :setup and (named is none or (known is not none and known != named)))
 
   call = @routes.position_or_insert(row.call, none)
+  var route: Route? = none
   if row.event == :setup {
     route = route_named(ceilings, row.account, row.trunk, line)
     if @route(call) is some(earlier) and earlier != route {
       fail Invalid { line, message: "call {quoted(row.call)} also has a setup on another trunk" }
     }
-
-    @routes.value_at(call) = route
   }
 
   @switches.add(row.switch)
   switch = @switches.position(row.switch) else panic("the switch was just added")
   event: Event = if row.event == :setup { :setup } else { :hangup }
-  record = Record { time: row.time, switch, event, call }
+  @push(Record { time: row.time, switch, event, call }, route)
+}
+
+// Every record is added here. A start comes with its call's route, so neither is there alone.
+fn Day.push(edit self, record: Record, route: Route? = none) {
+  proved require record.switch < @switches.size and 0 <= record.call < @routes.size
+  proved require record.event.is_start == (route is not none)
+  proved require record.event != :clearing or @route(record.call) is not none
+
+  if route is not none { @routes.value_at(record.call) = route }
   @records.push(record)
   @as_added = proof_only(@as_added + [record])
 }
