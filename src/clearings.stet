@@ -66,6 +66,22 @@ pub proof fn due_by_the_log_alone(one: Day, other: Day, ceilings: Ceilings) {
   }
 }
 
+// Putting a day's records in another order leaves its clearings right.
+pub proof fn cleared_in_any_order(one: Day, other: Day, ceilings: Ceilings) {
+  require is_permutation(one.records, other.records)
+  require every record in one.records {
+    one.known_route(record.call) == other.known_route(record.call)
+  }
+
+  require are_all_due(one.records, one, ceilings)
+  require every start in one.records { covers(one.records, one, ceilings, start) }
+
+  claim are_all_due(other.records, other, ceilings)
+  claim every start in other.records { covers(other.records, other, ceilings, start) }
+
+  due_by_the_log_alone(one, other, ceilings)
+}
+
 // Returns a clearing for each call that's due one, on the switch of its earliest start.
 pub fn schedule(day: Day, ceilings: Ceilings) -> List<Record> {
   proved require every record in day.records { record.event != :clearing }

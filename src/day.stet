@@ -113,17 +113,6 @@ spec fn Day.carries_from_earliest(self) -> Bool {
   }
 }
 
-proof fn cleared_in_any_order(one: Day, other: Day, ceilings: Ceilings) {
-  require is_permutation(one.records, other.records) and identical(one.routes, other.routes)
-  require clearings.are_all_due(one.records, one, ceilings)
-  require every start in one.records { clearings.covers(one.records, one, ceilings, start) }
-
-  claim clearings.are_all_due(other.records, other, ceilings)
-  claim every start in other.records { clearings.covers(other.records, other, ceilings, start) }
-
-  clearings.due_by_the_log_alone(one, other, ceilings)
-}
-
 pub fn Day.route(self, call: CallId) -> Route? { @routes.value_at(call) }
 
 // Like `route`, but it can't panic, so a spec function can call it.
@@ -192,7 +181,7 @@ pub fn read(take input: io.Reader, ceilings: Ceilings, carries_over: Bool) -> Da
   day.add_clearings(ceilings)
   spec unsorted = day
   day.sort()
-  proof cleared_in_any_order(unsorted, day, ceilings)
+  proof clearings.cleared_in_any_order(unsorted, day, ceilings)
   day
 }
 
