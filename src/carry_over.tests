@@ -1,6 +1,7 @@
-// Calls that were already up when the log began.
+import time
 import server/scenarios
 import ./main { expect_report, log_header, refusal, report_on, run_tool, sample_ceilings }
+import ./helpers { acme_day }
 
 with scenarios
 
@@ -142,6 +143,24 @@ test "a carried call is up before its hangup, even if that's the only record" {
   expect_report(two_trunks, log, report, "--carry-over ceilings log")
 }
 
+test "each carried call starts once, by digest, ahead of the log's earliest record" {
+  start = each("0000-01-01T00:00:00.000Z", "2027-01-06T09:00:00.000Z")
+  day = acme_day(
+    [
+      "2027-01-06T09:00:02Z,s1,hangup,c1,acme,east",
+      "2027-01-06T09:00:03Z,s2,hangup,c1,acme,east",
+      "2027-01-06T09:00:04Z,s1,hangup,c4,acme,west",
+      "{start},s2,hangup,c4,,",
+    ],
+    carries_over: true,
+  )
+  expect day.records.map(record => "{record.event.name} {day.call_name(record.call)}")
+    == ["carry_over c4", "carry_over c1", "hangup c4", "hangup c1", "hangup c1", "hangup c4"]
+  expect day.records[..2].all(record => time.format(record.time) == start)
+  expect day.records[..2].map(record => day.route(record.call)?.trunk) == [2, 1]
+  expect day.row_count() == 4 and day.switches.size == 2
+}
+
 test "a call isn't carried over if it has a setup, or no hangup names its trunk" {
   log = """
     2027-01-06T13:00:00Z,lon,hangup,c1,zeta,nowhere
@@ -173,6 +192,30 @@ test "a call isn't carried over if it has a setup, or no hangup names its trunk"
     hangups with no setup in the log  3
     """
   expect_report(two_trunks, log, report, "--carry-over ceilings log")
+}
+
+test "a call with a setup on any line isn't carried over, whatever its hangups name" {
+  var log: List<Text> = [
+    "2027-01-06T09:00:01Z,s1,hangup,a,acme,east",
+    "2027-01-06T09:00:02Z,s1,hangup,a,acme,west",
+    "2027-01-06T09:00:03Z,s1,hangup,a,zeta,nowhere",
+  ]
+  log.insert(each(0..=3), "2027-01-06T09:00:04Z,s1,setup,a,acme,west")
+  day = acme_day(log, carries_over: true)
+  expect day.records.size == 4 and day.route(0) == Route { account: 0, trunk: 2 }
+}
+
+test "a hangup with just an account or just a trunk names nothing" {
+  half = each("acme,", "zeta,", ",west", ",nowhere")
+  day = acme_day(
+    [
+      "2027-01-06T09:00:01Z,s1,hangup,carried,{half}",
+      "2027-01-06T09:00:02Z,s1,hangup,carried,acme,east",
+      "2027-01-06T09:00:03Z,s1,hangup,other,{half}",
+    ],
+    carries_over: true,
+  )
+  expect day.route(0) == Route { account: 0, trunk: 1 } and day.route(1) is none
 }
 
 test "a log with no records carries no calls over" {
@@ -227,6 +270,23 @@ test "a carried call on a trunk with no ceiling, or on two trunks, is refused" {
     """
   expect run_tool(two_trunks, log_header + on_two, "--carry-over ceilings log")
     == refusal(`log:4: call "c1" also has a hangup on another trunk`)
+}
+
+test "the first line that gives a carried call an unknown or a second trunk is refused" {
+  (names, message) = each(
+    ("acme,west", `call "b" also has a hangup on another trunk`),
+    ("acme,north", `trunk "north" of account "acme" has no ceiling`),
+    ("zeta,east", `trunk "east" of account "zeta" has no ceiling`),
+    ("acme, ", `trunk " " of account "acme" has no ceiling`),
+  )
+  log: List<Text> = [
+    "2027-01-06T09:00:04Z,s1,hangup,a,acme,east",
+    "2027-01-06T09:00:03Z,s1,hangup,b,acme,east",
+    "2027-01-06T09:00:02Z,s1,hangup,b,{names}",
+    "2027-01-06T09:00:01Z,s1,hangup,a,acme,west",
+  ]
+  expect acme_day(log, carries_over: true) fails Invalid { line: 4, message }
+  expect acme_day(log).records.size == 4
 }
 
 // By their digests, the ids go c4, c6, c3, c8, c2, c1. c4 hangs up at the log's first instant,

@@ -4,13 +4,9 @@ import ./main {
   ceilings_file, expect_report, log_file, log_header, never_hung_up, refusal, report_on, run_tool,
   sample_ceilings,
 }
-import ./helpers { ceilings_of, day_of }
+import ./helpers { acme_day }
 
 with scenarios
-
-fn acme_day(log: [Text], carries_over: Bool = false) -> Day {
-  day_of(ceilings_of(["acme,,2", "acme,east,1", "acme,west,1"]), log, carries_over)
-}
 
 test "records are put in order of time, whatever their offsets, with hangups first in a tie" {
   day = acme_day([
@@ -160,63 +156,4 @@ test "the refusal of a bad event names the events that are allowed" {
     "{log_header}2027-01-06T09:00:00Z,lon,{event},c1,,\n",
     "ceilings",
   ) == refusal("standard input:2: event: {problem} one of the allowed values (hangup, setup)")
-}
-
-test "each carried call starts once, by digest, ahead of the log's earliest record" {
-  start = each("0000-01-01T00:00:00.000Z", "2027-01-06T09:00:00.000Z")
-  day = acme_day(
-    [
-      "2027-01-06T09:00:02Z,s1,hangup,c1,acme,east",
-      "2027-01-06T09:00:03Z,s2,hangup,c1,acme,east",
-      "2027-01-06T09:00:04Z,s1,hangup,c4,acme,west",
-      "{start},s2,hangup,c4,,",
-    ],
-    carries_over: true,
-  )
-  expect day.records.map(record => "{record.event.name} {day.call_name(record.call)}")
-    == ["carry_over c4", "carry_over c1", "hangup c4", "hangup c1", "hangup c1", "hangup c4"]
-  expect day.records[..2].all(record => time.format(record.time) == start)
-  expect day.records[..2].map(record => day.route(record.call)?.trunk) == [2, 1]
-  expect day.row_count() == 4 and day.switches.size == 2
-}
-
-test "a call with a setup on any line isn't carried over, whatever its hangups name" {
-  var log: List<Text> = [
-    "2027-01-06T09:00:01Z,s1,hangup,a,acme,east",
-    "2027-01-06T09:00:02Z,s1,hangup,a,acme,west",
-    "2027-01-06T09:00:03Z,s1,hangup,a,zeta,nowhere",
-  ]
-  log.insert(each(0..=3), "2027-01-06T09:00:04Z,s1,setup,a,acme,west")
-  day = acme_day(log, carries_over: true)
-  expect day.records.size == 4 and day.route(0) == Route { account: 0, trunk: 2 }
-}
-
-test "a hangup with just an account or just a trunk names nothing" {
-  half = each("acme,", "zeta,", ",west", ",nowhere")
-  day = acme_day(
-    [
-      "2027-01-06T09:00:01Z,s1,hangup,carried,{half}",
-      "2027-01-06T09:00:02Z,s1,hangup,carried,acme,east",
-      "2027-01-06T09:00:03Z,s1,hangup,other,{half}",
-    ],
-    carries_over: true,
-  )
-  expect day.route(0) == Route { account: 0, trunk: 1 } and day.route(1) is none
-}
-
-test "the first line that gives a carried call an unknown or a second trunk is refused" {
-  (names, message) = each(
-    ("acme,west", `call "b" also has a hangup on another trunk`),
-    ("acme,north", `trunk "north" of account "acme" has no ceiling`),
-    ("zeta,east", `trunk "east" of account "zeta" has no ceiling`),
-    ("acme, ", `trunk " " of account "acme" has no ceiling`),
-  )
-  log: List<Text> = [
-    "2027-01-06T09:00:04Z,s1,hangup,a,acme,east",
-    "2027-01-06T09:00:03Z,s1,hangup,b,acme,east",
-    "2027-01-06T09:00:02Z,s1,hangup,b,{names}",
-    "2027-01-06T09:00:01Z,s1,hangup,a,acme,west",
-  ]
-  expect acme_day(log, carries_over: true) fails Invalid { line: 4, message }
-  expect acme_day(log).records.size == 4
 }
