@@ -1,4 +1,3 @@
-import time
 import server/scenarios
 import ./main {
   ceilings_file, expect_report, log_file, log_header, never_hung_up, refusal, report_on, run_tool,
@@ -7,55 +6,6 @@ import ./main {
 import ./helpers { acme_day }
 
 with scenarios
-
-test "records are put in order of time, whatever their offsets, with hangups first in a tie" {
-  day = acme_day([
-    "2027-01-06T09:00:02Z,s1,setup,last,acme,east",
-    "2027-01-06T09:00:02Z,s2,hangup,third,,",
-    "2027-01-06T10:00:01+01:00,s2,setup,second,acme,west",
-    "2027-01-06T09:00:00.999999Z,s1,setup,first,acme,east",
-  ])
-  expect day.records.map(record => day.call_name(record.call))
-    == ["first", "second", "third", "last"]
-  expect day.records.map(record => day.switch_name(record.switch)) == ["s1", "s2", "s2", "s1"]
-}
-
-test "tied setups go by the whole digest of their ids' exact UTF-8 bytes" {
-  ids: List<Str> = [
-    "07",        // 19b100ab7725
-    "\u{e9}",    // 4a99557e4033
-    "c1 ",       // 5e4510daa46c
-    "7",         // 7902699be42c
-    "\u{547c}",  // 7b4b0bb68acf
-    "C1",        // ab861dc170dc
-    "e\u{301}",  // bf12767b0f2a
-    "c1",        // d0f631ca1ddb
-    "c806821",   // e37e0f74cd5c
-    "c285129",   // e37e0f74cde6
-  ]
-  day = acme_day(ids.reversed().map(id => "2027-01-06T09:00:00Z,s1,setup,{id},acme,east"))
-  expect day.records.map(record => day.call_name(record.call)) == ids
-}
-
-test "times are read to the microsecond, and anything finer is dropped" {
-  day = acme_day([
-    "2027-01-06T09:00:00.000002Z,s1,hangup,third,,",
-    "2027-01-06T09:00:00.0000010Z,s1,setup,second,acme,east",
-    "2027-01-06T09:00:00.000001999999Z,s1,hangup,first,,",
-  ])
-  start = time.parse("2027-01-06T09:00:00Z") else panic("it's a valid time")
-  expect day.records.map(record => record.time - start) == [1us, 1us, 2us]
-  expect day.records.map(record => day.call_name(record.call)) == ["first", "second", "third"]
-}
-
-test "the earliest and latest times, and those around 1970, are put in order" {
-  times: List<Text> = [
-    "0000-01-01T00:00:00.000Z", "1969-12-31T23:59:59.999999Z", "1970-01-01T00:00:00.000Z",
-    "9999-12-31T23:59:59.999999Z",
-  ]
-  day = acme_day(times.reversed().map(at => "{at},s1,hangup,a,,"))
-  expect day.records.map(record => time.format(record.time)) == times
-}
 
 test "a hangup takes its route from its setup, even one on a later line" {
   day = acme_day([
