@@ -13,7 +13,7 @@ import ./names { quoted }
 import ./rows { Invalid }
 
 // A start asks for a place at its call's trunk and account. A carry-over is the start of a call
-// that was already up when the log began.
+// that was already up when the log began. At one instant, events are played in this table's order.
 pub table Event | is_start: Bool | is_logged: Bool {
   carry_over    | true           | false
   hangup        | false          | true
@@ -57,44 +57,7 @@ pub type Day {
       or @records.any(record => record.call == call and record.event.is_start)
   }
 
-pub fn Day.route(self, call: CallId) -> Route? { @routes.value_at(call) }
-
-// Like `route`, but it can't panic, so a spec function can call it.
-pub spec fn Day.known_route(self, call: CallId) -> Route? {
-  if 0 <= call < @routes.size { @routes.value_at(call) } else { none }
-}
-
-pub fn Day.call_name(self, call: CallId) -> Str { @routes.key_at(call) }
-
-pub fn Day.switch_name(self, switch: Size) -> Str { @switches.key_at(switch) }
-
-// Returns each call's earliest record of these events. In a tie, that's the first in `records`.
-pub fn Day.earliest(self, events: [Event]) -> List<Record?> {
-  claim result.size == @routes.size
-  claim every call, found in result {
-    if found is some(record) {
-      @records.has(record) and record.call == call and events.has(record.event)
-    }
-  }
-
-  claim every record in @records {
-    if events.has(record.event) {
-      result[record.call] is some(first) and first.time <= record.time
-    }
-  }
-
-  var firsts = List<Record?>.filled(@routes.size, none)
-  for record in @records {
-    if not events.has(record.event) { continue }
-    if firsts[record.call] is some(earlier) and earlier.time <= record.time { continue }
-    firsts[record.call] = record
-  }
-
-  firsts
-}
-
-pub fn Day.row_count(self) -> Int { @records.count(record => record.event.is_logged) }
-
+// Adds the log's rows, then any carry-overs and clearings, and puts them all in order.
 pub fn read(take input: io.Reader, ceilings: Ceilings, carries_over: Bool) -> Day {
   claim if succeeds { result.is_in_order() }
 
@@ -127,34 +90,7 @@ pub fn read(take input: io.Reader, ceilings: Ceilings, carries_over: Bool) -> Da
   day
 }
 
-fn route_named(ceilings: Ceilings, account: Str, trunk: Str, line: Int) -> Route {
-  claim fails == (ceilings.route(account, trunk) is none)
-  claim if succeeds { result == ceilings.route(account, trunk) }
-  claim if fails Invalid(refusal) { refusal.line == line }
-
-  ceilings.route(account, trunk)
-    else fail Invalid { line, message: "{trunk_title(account, trunk)} has no ceiling" }
-}
-
-fn Day.add_clearings(edit self, ceilings: Ceilings) {
-  proved require every record in @records { record.event != :clearing }
-  proved require @carries_once() and @carries_from_earliest()
-  claim @carries_once() and @carries_from_earliest()
-  claim @row_count() == old @row_count() and @carried_count() == old @carried_count()
-  claim clearings.are_all_due(@records, self, ceilings)
-  claim every start in @records { clearings.covers(@records, self, ceilings, start) }
-
-  due = clearings.schedule(self, ceilings)
-  for at, clearing in due {
-    invariant @records == old @records + due[..at]
-    invariant identical(@routes, old @routes) and identical(@switches, old @switches)
-
-    @push(clearing)
-  }
-
-  proof clearings.due_by_the_log_alone(old self, self, ceilings)
-}
-
+// Adds one row of the file.
 fn Day.add(edit self, row: Row, line: Int, ceilings: Ceilings) {
   // The row becomes one more record, with exactly the row's time, event, call and switch.
   claim if succeeds {
@@ -208,6 +144,15 @@ fn Day.add(edit self, row: Row, line: Int, ceilings: Ceilings) {
   @push(Record { time: row.time, switch, event, call }, route)
 }
 
+fn route_named(ceilings: Ceilings, account: Str, trunk: Str, line: Int) -> Route {
+  claim fails == (ceilings.route(account, trunk) is none)
+  claim if succeeds { result == ceilings.route(account, trunk) }
+  claim if fails Invalid(refusal) { refusal.line == line }
+
+  ceilings.route(account, trunk)
+    else fail Invalid { line, message: "{trunk_title(account, trunk)} has no ceiling" }
+}
+
 // Every record is added here. A start comes with its call's route, so neither is there alone.
 fn Day.push(edit self, record: Record, route: Route? = none) {
   proved require record.switch < @switches.size and 0 <= record.call < @routes.size
@@ -218,3 +163,60 @@ fn Day.push(edit self, record: Record, route: Route? = none) {
   @records.push(record)
   @as_added = proof_only(@as_added + [record])
 }
+
+fn Day.add_clearings(edit self, ceilings: Ceilings) {
+  proved require every record in @records { record.event != :clearing }
+  proved require @carries_once() and @carries_from_earliest()
+  claim @carries_once() and @carries_from_earliest()
+  claim @row_count() == old @row_count() and @carried_count() == old @carried_count()
+  claim clearings.are_all_due(@records, self, ceilings)
+  claim every start in @records { clearings.covers(@records, self, ceilings, start) }
+
+  due = clearings.schedule(self, ceilings)
+  for at, clearing in due {
+    invariant @records == old @records + due[..at]
+    invariant identical(@routes, old @routes) and identical(@switches, old @switches)
+
+    @push(clearing)
+  }
+
+  proof clearings.due_by_the_log_alone(old self, self, ceilings)
+}
+
+pub fn Day.route(self, call: CallId) -> Route? { @routes.value_at(call) }
+
+// Like `route`, but it can't panic, so a spec function can call it.
+pub spec fn Day.known_route(self, call: CallId) -> Route? {
+  if 0 <= call < @routes.size { @routes.value_at(call) } else { none }
+}
+
+pub fn Day.call_name(self, call: CallId) -> Str { @routes.key_at(call) }
+
+pub fn Day.switch_name(self, switch: Size) -> Str { @switches.key_at(switch) }
+
+// Returns each call's earliest record of these events. In a tie, that's the first in `records`.
+pub fn Day.earliest(self, events: [Event]) -> List<Record?> {
+  claim result.size == @routes.size
+  claim every call, found in result {
+    if found is some(record) {
+      @records.has(record) and record.call == call and events.has(record.event)
+    }
+  }
+
+  claim every record in @records {
+    if events.has(record.event) {
+      result[record.call] is some(first) and first.time <= record.time
+    }
+  }
+
+  var firsts = List<Record?>.filled(@routes.size, none)
+  for record in @records {
+    if not events.has(record.event) { continue }
+    if firsts[record.call] is some(earlier) and earlier.time <= record.time { continue }
+    firsts[record.call] = record
+  }
+
+  firsts
+}
+
+pub fn Day.row_count(self) -> Int { @records.count(record => record.event.is_logged) }
