@@ -43,7 +43,7 @@ fn Day.carry_over(edit self, hangups: [NamedHangup], ceilings: Ceilings) {
       (old self).has(hangup.call, :setup)
         or (@has(hangup.call, :carry_over)
           and @known_route(hangup.call) is some(route)
-          and leads_to(ceilings.limits, route, hangup.account, hangup.trunk))
+          and leads_to(ceilings.rows, route, hangup.account, hangup.trunk))
     }
   }
 
@@ -75,7 +75,7 @@ fn Day.carry_over(edit self, hangups: [NamedHangup], ceilings: Ceilings) {
     invariant every done in carried[..at] {
       @has(done.call, :carry_over)
         and @known_route(done.call) is some(route)
-        and leads_to(ceilings.limits, route, done.account, done.trunk)
+        and leads_to(ceilings.rows, route, done.account, done.trunk)
     }
 
     invariant every call: CallId {

@@ -6,8 +6,8 @@ import ./time_limits { Settings }
 
 spec fn limit_of(day: Day, ceilings: Ceilings, start: Record) -> Int? {
   route = try day.known_route(start.call)
-  trunk = try ceilings.limits.get(route.trunk)
-  account = try ceilings.limits.get(route.account)
+  trunk = try ceilings.rows.get(route.trunk)
+  account = try ceilings.rows.get(route.account)
   time_limits.limit(
     Settings { longest: trunk.longest, lost: trunk.lost },
     Settings { longest: account.longest, lost: account.lost },

@@ -106,7 +106,7 @@ fn Day.add(edit self, row: Row, line: Int, ceilings: Ceilings) {
   claim if succeeds and row.event == :setup {
     @records.last() is some(record)
       and @route(record.call) is some(route)
-      and leads_to(ceilings.limits, route, row.account, row.trunk)
+      and leads_to(ceilings.rows, route, row.account, row.trunk)
   }
 
   // Nothing else gives a call a route, and earlier records keep their names and routes.

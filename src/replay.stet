@@ -24,7 +24,7 @@ pub table Outcome      | label: Str {
 
 pub type Tally = Map<Outcome, Int>
 
-// `levels` are in the order of the ceilings' `limits`.
+// `levels` are in the order of the ceilings' `rows`.
 pub data Replay { levels: List<Level>, tally: Tally }
 
 pub fn run(day: Day, ceilings: Ceilings) -> Replay {
@@ -43,9 +43,9 @@ pub fn run(day: Day, ceilings: Ceilings) -> Replay {
   claim never uses play except [play_day]
   claim play_day.calls.size <= 1
 
-  with Levels = ceilings.limits.map(limit => LockedLevel.new(Level.new(limit.ceiling))) {
+  with Levels = ceilings.rows.map(row => LockedLevel.new(Level.new(row.ceiling))) {
     tally = play_day(day)
-    Replay { levels: List.filled_by(ceilings.limits.size, at => Levels.snapshot(at)), tally }
+    Replay { levels: List.filled_by(ceilings.rows.size, at => Levels.snapshot(at)), tally }
   }
 }
 

@@ -96,14 +96,14 @@ fn end_time(given: Given, log: [Entry], call: Call) -> Int? {
 }
 
 // The model has no counts or releases. An admitted call is up until the time of its end.
-fn model(limits: [Small], given: Given, log: [Entry], order: [Call]) -> List<Ending> {
+fn model(ceilings: [Small], given: Given, log: [Entry], order: [Call]) -> List<Ending> {
   var endings = List.filled(5, Ending { load: 0, peak: 0, verdicts: Map(), cleared: Set() })
   var admitted = List<Call>()
   for call in order {
     now = start_time(given, log, call) else panic("only calls that start are ordered")
     up = admitted.filter(other => (end_time(given, log, other) else now + 1) > now)
-    account_fits = up.count(other => other.account == call.account) < limits[call.account]
-    trunk_fits = up.count(other => other.trunk == call.trunk) < limits[call.trunk]
+    account_fits = up.count(other => other.account == call.account) < ceilings[call.account]
+    trunk_fits = up.count(other => other.trunk == call.trunk) < ceilings[call.trunk]
     verdict: Verdict = match (account_fits, trunk_fits) {
       (true, true) => :admitted
       (true, false) => :trunk_full
@@ -171,14 +171,14 @@ fn snapshots() -> List<Level> {
 }
 
 // Each ceiling holds, and each call that's up is counted exactly once at each of its two levels.
-fn counts_are_right(day: Day, limits: [Small]) -> Bool {
+fn counts_are_right(day: Day, ceilings: [Small]) -> Bool {
   levels = snapshots()
   up = Call.all.filter(call => levels[call.trunk].calls.any((id, state) => {
     day.call_name(id) == call.name and state.is_up()
   }))
 
   for at, level in levels {
-    if level.load != up.count(call => call.uses(at)) or level.load > limits[at] { return false }
+    if level.load != up.count(call => call.uses(at)) or level.load > ceilings[at] { return false }
   }
 
   true
@@ -210,17 +210,17 @@ fn race_ties(day: Day) -> Tally {
 
 type Ties = replayed | raced
 
-fn check_replay(limits: [Small], log: [Entry], ties: Ties, given: Given = Given {}) {
-  limit_rows = List.filled_by(5, at => {
-    "{level_names[at]},{limits[at]},{cell(given.rows[at].longest)},{cell(given.rows[at].lost)}"
+fn check_replay(ceilings: [Small], log: [Entry], ties: Ties, given: Given = Given {}) {
+  ceiling_rows = List.filled_by(5, at => {
+    "{level_names[at]},{ceilings[at]},{cell(given.rows[at].longest)},{cell(given.rows[at].lost)}"
   })
 
   options = Settings { longest: given.options.longest, lost: given.options.lost }
   log_rows = log.map(entry => entry.row())
-  day = day_of(ceilings_with(options, limit_rows), log_rows, given.carries_over)
-  with Levels = limits.map(limit => LockedLevel.new(Level.new(limit))) {
+  day = day_of(ceilings_with(options, ceiling_rows), log_rows, given.carries_over)
+  with Levels = ceilings.map(ceiling => LockedLevel.new(Level.new(ceiling))) {
     tally = always(
-      () => counts_are_right(day, limits),
+      () => counts_are_right(day, ceilings),
       () => {
         simulate(only: [], () => if ties == :raced { race_ties(day) } else { play_day(day) })
       },
@@ -228,7 +228,7 @@ fn check_replay(limits: [Small], log: [Entry], ties: Ties, given: Given = Given 
 
     endings = snapshots().map(level => ending_of(level, day))
     allowed = if ties == :raced { orders(given, log, Call.all) } else { [fair_order(given, log)] }
-    expect allowed.any(order => model(limits, given, log, order) == endings)
+    expect allowed.any(order => model(ceilings, given, log, order) == endings)
 
     // Each record has one outcome, and each admitted call hung up, was cleared or is still up.
     expect tally.values().sum() == log.size
@@ -251,34 +251,34 @@ fn check_replay(limits: [Small], log: [Entry], ties: Ties, given: Given = Given 
 }
 
 test "any day matches the model, which ignores switches and the order of rows" (
-  limits: [Small; 5],
+  ceilings: [Small; 5],
   log: Entries,
 ) {
-  check_replay(limits, log, :replayed)
+  check_replay(ceilings, log, :replayed)
 }
 
 test "if its ties race, any day matches the model in some order of them" (
-  limits: [Small; 5],
+  ceilings: [Small; 5],
   log: Entries,
 ) {
-  check_replay(limits, log, :raced)
+  check_replay(ceilings, log, :raced)
 }
 
 test "with any settings, any day matches the model, whether or not its ties race" (
-  limits: [Small; 5],
+  ceilings: [Small; 5],
   given: Given,
   log: Entries,
   ties: Ties,
 ) {
-  check_replay(limits, log, ties, given)
+  check_replay(ceilings, log, ties, given)
 }
 
 test "with calls carried over, any day matches the model" (
-  limits: [Small; 5],
+  ceilings: [Small; 5],
   log: Entries,
   ties: Ties,
 ) {
-  check_replay(limits, log, ties, Given { carries_over: true })
+  check_replay(ceilings, log, ties, Given { carries_over: true })
 }
 
 test "carried calls that fill a level, run too long or whose hangups race match the model" {

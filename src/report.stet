@@ -2,7 +2,7 @@
 import time
 import unicode { Align }
 import ./admission { Route }
-import ./ceilings { Ceilings, Limit }
+import ./ceilings { Ceilings, CeilingRow }
 import ./day { Day, Record }
 import ./level { CallId, CallState, Level, Verdict }
 import ./names { all_trunks, cell }
@@ -14,18 +14,18 @@ pub fn text(ceilings: Ceilings, day: Day, replay: Replay) -> Text {
 
   shows_clearing = ceilings.has_settings()
   var sections: List<Text> = [
-    levels_section(ceilings.limits, replay.levels, shows_clearing),
-    still_up_section(ceilings.limits, day, replay.levels, shows_clearing),
+    levels_section(ceilings.rows, replay.levels, shows_clearing),
+    still_up_section(ceilings.rows, day, replay.levels, shows_clearing),
   ]
   if shows_clearing {
-    sections.push(cleared_section(ceilings.limits, day, replay.levels))
+    sections.push(cleared_section(ceilings.rows, day, replay.levels))
   }
 
   sections.push(records_section(day, replay.tally, shows_clearing))
   sections.join("\n")
 }
 
-fn levels_section(limits: [Limit], levels: [Level], shows_clearing: Bool) -> Text {
+fn levels_section(ceiling_rows: [CeilingRow], levels: [Level], shows_clearing: Bool) -> Text {
   var columns: List<Text> = [
     "account", "trunk", "ceiling", "peak", "admitted", "rejected", "trunk full", "account full",
     "both full",
@@ -34,11 +34,14 @@ fn levels_section(limits: [Limit], levels: [Level], shows_clearing: Bool) -> Tex
   columns.push("still up")
 
   var rows: List<List<Text>> = [columns]
-  for at, limit in limits { rows.push(level_row(limit, levels[at], shows_clearing)) }
+  for at, ceiling_row in ceiling_rows {
+    rows.push(level_row(ceiling_row, levels[at], shows_clearing))
+  }
+
   tables.format(rows, List.filled(2, Align.left) + List.filled(columns.size - 2, Align.right))
 }
 
-fn level_row(limit: Limit, level: Level, shows_clearing: Bool) -> List<Text> {
+fn level_row(ceiling_row: CeilingRow, level: Level, shows_clearing: Bool) -> List<Text> {
   trunk_full = count(level, :trunk_full)
   account_full = count(level, :account_full)
   both_full = count(level, :both_full)
@@ -58,8 +61,8 @@ fn level_row(limit: Limit, level: Level, shows_clearing: Bool) -> List<Text> {
 
   numbers.push(level.load)
 
-  trunk: Text = if limit.trunk.is_empty() { all_trunks } else { cell(limit.trunk) }
-  [cell(limit.account), trunk] + numbers.map(number => "{number}")
+  trunk: Text = if ceiling_row.trunk.is_empty() { all_trunks } else { cell(ceiling_row.trunk) }
+  [cell(ceiling_row.account), trunk] + numbers.map(number => "{number}")
 }
 
 fn count(level: Level, verdict: Verdict) -> Int {
@@ -140,13 +143,13 @@ fn route_of(start: Record, day: Day) -> Route {
 
 const call_columns: List<Text> = ["call", "account", "trunk", "switch", "set up at"]
 
-fn call_row(start: Record, limits: [Limit], day: Day) -> List<Text> {
-  limit = limits[route_of(start, day).trunk]
+fn call_row(start: Record, ceiling_rows: [CeilingRow], day: Day) -> List<Text> {
+  ceiling_row = ceiling_rows[route_of(start, day).trunk]
   is_carried = start.event == :carry_over
   [
     cell(day.call_name(start.call)),
-    cell(limit.account),
-    cell(limit.trunk),
+    cell(ceiling_row.account),
+    cell(ceiling_row.trunk),
     if is_carried { "unknown" } else { cell(day.switch_name(start.switch)) },
     if is_carried { "unknown" } else { time.format(start.time) },
   ]
@@ -159,15 +162,20 @@ fn calls_section(title: Str, rows: [List<Text>]) -> Text {
   heading + tables.format(rows, List.filled(rows[0].size, Align.left))
 }
 
-fn still_up_section(limits: [Limit], day: Day, levels: [Level], shows_clearing: Bool) -> Text {
+fn still_up_section(
+  ceiling_rows: [CeilingRow],
+  day: Day,
+  levels: [Level],
+  shows_clearing: Bool,
+) -> Text {
   proved require day.is_in_order()
 
   var rows: List<List<Text>> = [call_columns]
-  for start in calls_in(:still_up, day, levels) { rows.push(call_row(start, limits, day)) }
+  for start in calls_in(:still_up, day, levels) { rows.push(call_row(start, ceiling_rows, day)) }
   calls_section(if shows_clearing { "Calls still up" } else { "Calls that never hung up" }, rows)
 }
 
-fn cleared_section(limits: [Limit], day: Day, levels: [Level]) -> Text {
+fn cleared_section(ceiling_rows: [CeilingRow], day: Day, levels: [Level]) -> Text {
   proved require day.is_in_order()
 
   clearings = day.earliest([:clearing])
@@ -181,7 +189,7 @@ fn cleared_section(limits: [Limit], day: Day, levels: [Level]) -> Text {
       "never"
     }
 
-    rows.push(call_row(start, limits, day) + [time.format(clearing.time), hung_up_at])
+    rows.push(call_row(start, ceiling_rows, day) + [time.format(clearing.time), hung_up_at])
   }
 
   calls_section("Calls that were cleared", rows)

@@ -48,7 +48,7 @@ pub fn for_each<T: csv.Csv + Owned>(
 }
 
 fn next_line(edit lines: streams.LineReader, edit input: io.Reader) -> Bool {
-  lines.next(() => input.next()) catch streams.LineTooLong(_) { panic("lines have no limit") }
+  lines.next(() => input.next()) catch streams.LineTooLong(_) { panic("a line may be any length") }
 }
 
 fn check_header<T: csv.Csv>(names: [Text], optional: [Str], line: Int) {
