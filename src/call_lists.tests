@@ -1,4 +1,3 @@
-// Which calls the report lists, and in what order.
 import server/scenarios
 import ./main { Report, Section, never_hung_up, report_on, run_tool, sample_ceilings }
 
