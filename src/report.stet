@@ -2,7 +2,7 @@
 import time
 import unicode { Align }
 import ./call_lists { calls_in, route_of }
-import ./ceilings { Ceilings, CeilingRow }
+import ./ceilings { Ceilings }
 import ./day { Day, Record }
 import ./level { Level, Verdict }
 import ./names { all_trunks, cell }
@@ -12,72 +12,79 @@ import ./tables
 pub fn text(ceilings: Ceilings, day: Day, replay: Replay) -> Text {
   proved require day.is_in_order()
 
-  shows_clearing = ceilings.has_settings()
-  var sections: List<Text> = [
-    levels_section(ceilings.rows, replay.levels, shows_clearing),
-    still_up_section(ceilings.rows, day, replay.levels, shows_clearing),
-  ]
-  if shows_clearing {
-    sections.push(cleared_section(ceilings.rows, day, replay.levels))
+  // With no settings, nothing can be cleared, so the report doesn't mention clearings.
+  sections: List<Text> = if ceilings.has_settings() {
+    [
+      levels_section(Column.all, ceilings, replay.levels),
+      still_up_section("Calls still up", ceilings, day, replay.levels),
+      cleared_section(ceilings, day, replay.levels),
+      records_section(Outcome.all, day, replay.tally),
+    ]
+  } else {
+    columns = Column.all.filter(column => column != :cleared)
+    outcomes = Outcome.all.filter(outcome => outcome != :hangup_of_cleared)
+    [
+      levels_section(columns, ceilings, replay.levels),
+      still_up_section("Calls that never hung up", ceilings, day, replay.levels),
+      records_section(outcomes, day, replay.tally),
+    ]
   }
 
-  sections.push(records_section(day, replay.tally, shows_clearing))
   sections.join("\n")
 }
 
-fn levels_section(ceiling_rows: [CeilingRow], levels: [Level], shows_clearing: Bool) -> Text {
-  var columns: List<Text> = [
-    "account", "trunk", "ceiling", "peak", "admitted", "rejected", "trunk full", "account full",
-    "both full",
-  ]
-  if shows_clearing { columns.push("cleared") }
-  columns.push("still up")
+// The columns of numbers in the table of accounts and trunks, from left to right.
+table Column   | heading: Str {
+  ceiling      | "ceiling"
+  peak         | "peak"
+  admitted     | "admitted"
+  rejected     | "rejected"
+  trunk_full   | "trunk full"
+  account_full | "account full"
+  both_full    | "both full"
+  cleared      | "cleared"
+  still_up     | "still up"
+}
 
-  var rows: List<List<Text>> = [columns]
-  for at, ceiling_row in ceiling_rows {
-    rows.push(level_row(ceiling_row, levels[at], shows_clearing))
+fn Column.number(self, level: Level) -> Int {
+  match self {
+    :ceiling => level.ceiling
+    :peak => level.peak
+    :admitted => count(level, [:admitted])
+    :rejected => count(level, [:trunk_full, :account_full, :both_full])
+    :trunk_full => count(level, [:trunk_full])
+    :account_full => count(level, [:account_full])
+    :both_full => count(level, [:both_full])
+    :cleared => level.calls.count((_, state) => state.was_cleared)
+    :still_up => level.load
+  }
+}
+
+fn count(level: Level, verdicts: [Verdict]) -> Int {
+  level.calls.count((_, state) => state.verdict is some(verdict) and verdicts.has(verdict))
+}
+
+fn levels_section(columns: [Column], ceilings: Ceilings, levels: [Level]) -> Text {
+  name_headings: List<Text> = ["account", "trunk"]
+  var rows: List<List<Text>> = [name_headings + columns.map(column => "{column.heading}")]
+  for at, row in ceilings.rows {
+    trunk: Text = if row.trunk.is_empty() { all_trunks } else { cell(row.trunk) }
+    rows.push([cell(row.account), trunk] + columns.map(column => "{column.number(levels[at])}"))
   }
 
-  tables.format(rows, List.filled(2, Align.left) + List.filled(columns.size - 2, Align.right))
+  alignments = name_headings.map(_ => Align.left) + columns.map(_ => Align.right)
+  tables.format(rows, alignments)
 }
 
-fn level_row(ceiling_row: CeilingRow, level: Level, shows_clearing: Bool) -> List<Text> {
-  trunk_full = count(level, :trunk_full)
-  account_full = count(level, :account_full)
-  both_full = count(level, :both_full)
-  rejected = trunk_full + account_full + both_full
-  var numbers: List<Int> = [
-    level.ceiling,
-    level.peak,
-    count(level, :admitted),
-    rejected,
-    trunk_full,
-    account_full,
-    both_full,
-  ]
-  if shows_clearing {
-    numbers.push(level.calls.count((_, state) => state.was_cleared))
-  }
+const call_headings: List<Text> = ["call", "account", "trunk", "switch", "set up at"]
 
-  numbers.push(level.load)
-
-  trunk: Text = if ceiling_row.trunk.is_empty() { all_trunks } else { cell(ceiling_row.trunk) }
-  [cell(ceiling_row.account), trunk] + numbers.map(number => "{number}")
-}
-
-fn count(level: Level, verdict: Verdict) -> Int {
-  level.calls.count((_, state) => state.verdict == verdict)
-}
-
-const call_columns: List<Text> = ["call", "account", "trunk", "switch", "set up at"]
-
-fn call_row(start: Record, ceiling_rows: [CeilingRow], day: Day) -> List<Text> {
-  ceiling_row = ceiling_rows[route_of(start, day).trunk]
+fn call_row(start: Record, ceilings: Ceilings, day: Day) -> List<Text> {
+  trunk_row = ceilings.rows[route_of(start, day).trunk]
   is_carried = start.event == :carry_over
   [
     cell(day.call_name(start.call)),
-    cell(ceiling_row.account),
-    cell(ceiling_row.trunk),
+    cell(trunk_row.account),
+    cell(trunk_row.trunk),
     if is_carried { "unknown" } else { cell(day.switch_name(start.switch)) },
     if is_carried { "unknown" } else { time.format(start.time) },
   ]
@@ -90,25 +97,20 @@ fn calls_section(title: Str, rows: [List<Text>]) -> Text {
   heading + tables.format(rows, List.filled(rows[0].size, Align.left))
 }
 
-fn still_up_section(
-  ceiling_rows: [CeilingRow],
-  day: Day,
-  levels: [Level],
-  shows_clearing: Bool,
-) -> Text {
+fn still_up_section(title: Str, ceilings: Ceilings, day: Day, levels: [Level]) -> Text {
   proved require day.is_in_order()
 
-  var rows: List<List<Text>> = [call_columns]
-  for start in calls_in(:still_up, day, levels) { rows.push(call_row(start, ceiling_rows, day)) }
-  calls_section(if shows_clearing { "Calls still up" } else { "Calls that never hung up" }, rows)
+  var rows: List<List<Text>> = [call_headings]
+  for start in calls_in(:still_up, day, levels) { rows.push(call_row(start, ceilings, day)) }
+  calls_section(title, rows)
 }
 
-fn cleared_section(ceiling_rows: [CeilingRow], day: Day, levels: [Level]) -> Text {
+fn cleared_section(ceilings: Ceilings, day: Day, levels: [Level]) -> Text {
   proved require day.is_in_order()
 
   clearings = day.earliest([:clearing])
   hangups = day.earliest([:hangup])
-  var rows: List<List<Text>> = [call_columns + ["cleared at", "hung up at"]]
+  var rows: List<List<Text>> = [call_headings + ["cleared at", "hung up at"]]
   for start in calls_in(:cleared, day, levels) {
     clearing = clearings[start.call] else panic("only a clearing clears a call")
     hung_up_at: Text = if hangups[start.call] is some(hangup) {
@@ -117,14 +119,13 @@ fn cleared_section(ceiling_rows: [CeilingRow], day: Day, levels: [Level]) -> Tex
       "never"
     }
 
-    rows.push(call_row(start, ceiling_rows, day) + [time.format(clearing.time), hung_up_at])
+    rows.push(call_row(start, ceilings, day) + [time.format(clearing.time), hung_up_at])
   }
 
   calls_section("Calls that were cleared", rows)
 }
 
-fn records_section(day: Day, tally: Tally, shows_clearing: Bool) -> Text {
-  outcomes = Outcome.all.filter(outcome => shows_clearing or outcome != :hangup_of_cleared)
+fn records_section(outcomes: [Outcome], day: Day, tally: Tally) -> Text {
   rows = outcomes.map(outcome => {
     row: List<Text> = [outcome.label, "{tally.get(outcome) else 0}"]
     row
