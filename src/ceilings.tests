@@ -1,5 +1,6 @@
 import server/scenarios { CommandResult }
 import ./main { refusal, run_tool }
+import ./helpers { reader_of }
 
 with scenarios
 
@@ -55,8 +56,7 @@ fn Heading.text(self) -> Text {
 fn read_columns(columns: [Text], cell: Str) -> Ceilings {
   header = columns.map(column => "\"{column}\"").join(",")
   cells = List.filled(columns.size, "{cell}").join(",")
-  io.save("input", "account,{header},trunk,ceiling\nacme,{cells},,1")
-  read(io.reader("input"), Settings {})
+  read(reader_of("account,{header},trunk,ceiling\nacme,{cells},,1"), Settings {})
 }
 
 test "a setting is used or refused, whatever its heading's capitals and ends" (

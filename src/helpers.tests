@@ -5,7 +5,7 @@ import ./ceilings { Ceilings }
 import ./day { Day }
 import ./time_limits { Settings }
 
-fn reader_of(text: Str) -> io.Reader {
+pub fn reader_of(text: Str) -> io.Reader {
   io.save("input", text)
   io.reader("input")
 }

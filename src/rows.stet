@@ -29,6 +29,8 @@ pub fn for_each<T: csv.Csv + Owned>(
     match reader.add_line(lines.line_with_ending()) {
       :row => handle(decode<T>(reader, optional), reader.line)
       :invalid(kind) => fail Invalid { line: reader.error_line(), message: "{kind.message()}" }
+      // The reader keeps the header in `names` and doesn't count it as a row, so the header gets
+      // this answer, as a blank line does. It has been read once `names` isn't empty.
       :need_input => if not has_header and not reader.names.is_empty() {
         check_header<T>(reader.names, optional, reader.line)
         has_header = true

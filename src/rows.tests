@@ -1,5 +1,6 @@
 import server/scenarios { CommandResult }
 import ./main { refusal, run_tool, sample_ceilings, sample_log, sample_report }
+import ./helpers { reader_of }
 
 with scenarios
 
@@ -84,9 +85,8 @@ Entry is csv.Csv
 
 // Returns each row's name, with the number of its line.
 fn read_names(file: Str) -> List<(Text, Int)> {
-  io.save("input", file)
   var found = List<(Text, Int)>()
-  for_each<Entry>(io.reader("input"), [], (entry, line) => found.push((entry.name, line)))
+  for_each<Entry>(reader_of(file), [], (entry, line) => found.push((entry.name, line)))
   found
 }
 
