@@ -154,7 +154,7 @@ fn route_named(ceilings: Ceilings, account: Str, trunk: Str, line: Int) -> Route
 }
 
 // Every record is added here. A start comes with its call's route, so neither is there alone.
-fn Day.push(edit self, record: Record, route: Route? = none) {
+inline fn Day.push(edit self, record: Record, route: Route? = none) {
   proved require record.switch < @switches.size and 0 <= record.call < @routes.size
   proved require record.event.is_start == (route is not none)
   proved require record.event != :clearing or @route(record.call) is not none

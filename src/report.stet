@@ -46,22 +46,33 @@ table Column   | heading: Str {
   still_up     | "still up"
 }
 
-fn Column.number(self, level: Level) -> Int {
+fn Column.number(self, level: Level, verdicts: VerdictCounts) -> Int {
   match self {
     :ceiling => level.ceiling
     :peak => level.peak
-    :admitted => count(level, [:admitted])
-    :rejected => count(level, [:trunk_full, :account_full, :both_full])
-    :trunk_full => count(level, [:trunk_full])
-    :account_full => count(level, [:account_full])
-    :both_full => count(level, [:both_full])
+    :admitted => verdicts.admitted
+    :rejected => verdicts.trunk_full + verdicts.account_full + verdicts.both_full
+    :trunk_full => verdicts.trunk_full
+    :account_full => verdicts.account_full
+    :both_full => verdicts.both_full
     :cleared => level.calls.count((_, state) => state.was_cleared)
     :still_up => level.load
   }
 }
 
-fn count(level: Level, verdicts: [Verdict]) -> Int {
-  level.calls.count((_, state) => state.verdict is some(verdict) and verdicts.has(verdict))
+data VerdictCounts { admitted: Int, trunk_full: Int, account_full: Int, both_full: Int }
+
+fn VerdictCounts.of(level: Level) -> VerdictCounts {
+  VerdictCounts {
+    admitted: count(level, :admitted),
+    trunk_full: count(level, :trunk_full),
+    account_full: count(level, :account_full),
+    both_full: count(level, :both_full),
+  }
+}
+
+fn count(level: Level, verdict: Verdict) -> Int {
+  level.calls.count((_, state) => state.verdict == verdict)
 }
 
 fn levels_section(columns: [Column], ceilings: Ceilings, levels: [Level]) -> Text {
@@ -69,7 +80,9 @@ fn levels_section(columns: [Column], ceilings: Ceilings, levels: [Level]) -> Tex
   var rows: List<List<Text>> = [name_headings + columns.map(column => "{column.heading}")]
   for at, row in ceilings.rows {
     trunk: Text = if row.trunk.is_empty() { all_trunks } else { cell(row.trunk) }
-    rows.push([cell(row.account), trunk] + columns.map(column => "{column.number(levels[at])}"))
+    verdicts = VerdictCounts.of(levels[at])
+    numbers = columns.map(column => "{column.number(levels[at], verdicts)}")
+    rows.push([cell(row.account), trunk] + numbers)
   }
 
   alignments = name_headings.map(_ => Align.left) + columns.map(_ => Align.right)
