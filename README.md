@@ -100,17 +100,24 @@ lists the calls like this. c4's hangup was lost, while c2's customer would have 
 
 ## Calls that were already up when the log began
 A replay starts with every trunk empty, so a log of just the busy stretch rejects too few setups. The
-missing calls are in it, as hangups with no setup, and `--carry-over` counts them:
-
-    tmp/main --carry-over sample/ceilings.csv stretch.csv
-
-A call is carried over if it has no setup anywhere in the log, and one of its hangups names both an
-account and a trunk. Here c1 is, so east is full when c3 comes:
+missing calls are in it, as hangups with no setup, and `--carry-over` counts them. A call is carried
+over if it has no setup anywhere in the log, and one of its hangups names both an account and a trunk.
+In [sample/stretch.csv](sample/stretch.csv), c1 is such a call:
 
     time,switch,event,call,account,trunk
     2027-01-06T13:00:00Z,lon,setup,c2,acme,east
     2027-01-06T13:01:00Z,lon,setup,c3,acme,east
     2027-01-06T13:02:00Z,man,hangup,c1,acme,east
+
+Run it with the option:
+
+    tmp/main --carry-over sample/ceilings.csv sample/stretch.csv
+
+The report shows that east was full when c3 came:
+
+    account  trunk  ceiling  peak  admitted  rejected  trunk full  account full  both full  still up
+    acme     (all)        3     2         2         1           1             0          0         1
+    acme     east         2     2         2         1           1             0          0         1
 
 A carried call is up just before the log's earliest record, and counts in `admitted` and toward `peak`.
 Its earliest hangup releases it. Its `longest` runs from the log's earliest record, and if it's cleared,
