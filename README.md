@@ -1,14 +1,19 @@
 # ceiling-replay
 
-Shows how a proposed set of concurrent-call ceilings would have treated a real day. Each switch in
-the day's log gets its own concurrent replayer, and the replayers share the day's clock. A setup is
-admitted if both its trunk and its account have room.
+A voice carrier sets a ceiling on how many calls each account may have up at once, and another for each
+trunk inside the account. This program shows how a proposed set of ceilings would have treated a real
+day. It reads a log of the day's call setups and hangups, and admits each setup if both its trunk and
+its account have room. Each switch in the log gets its own concurrent replayer, and the replayers share
+the day's clock.
+
+To build the program and replay the sample day, run these from the project's top folder:
 
     stet build
     tmp/main sample/ceilings.csv sample/day.csv
 
-If no log is named, it's read from standard input. The report begins like this, and ends with a count
-of what became of the records ([sample/report.txt](sample/report.txt)):
+If no log is named, it's read from standard input. The report gives the peak and the rejections of each
+account and trunk, and lists the calls that never hung up. It ends with a count of what became of the
+records, which [sample/report.txt](sample/report.txt) shows too.
 
     account  trunk  ceiling  peak  admitted  rejected  trunk full  account full  both full  still up
     acme     (all)        3     3         4         4           1             2          1         1
@@ -50,9 +55,6 @@ The log has a row for each setup and hangup, with an RFC 3339 time:
     2027-01-06T09:10:00Z,lon,hangup,c1,,
 
 Hangups may be duplicated, or come before their setups. [NOTES.md](NOTES.md) has the details.
-
-**Reused ids skew the report.** Each call needs an id of its own for the whole day, across all
-switches. A later call with the same id is taken for a repeat, and adds no load.
 
 The whole day is held in memory: ten million calls on 200 switches took about 30 s and 3 GB. With nearly
 all of them cleared, and so listed, they took 60 s and 9 GB.
@@ -125,7 +127,7 @@ it's listed first, with `unknown` for its switch and setup time. The report gain
 carried over: 1`, and its counts of records, switches and setups leave those calls out. The log is
 refused if a carried call's hangups name a trunk that has no ceiling, or two different trunks.
 
-The option has these limits:
+The option falls short in these ways:
 - **A call that spans the whole log can't be seen,** since it has no record there.
 - **It's for short stretches, and can invent congestion on a long log.** A call whose setup was lost is
   taken to be carried over, so it holds a place from the log's start until its hangup, even hours later.
@@ -147,6 +149,20 @@ so c4 (0012a3fa…) goes before c6 (6db53c9d…).
 
 That favors no switch, trunk or row. **On coarse times, such as whole seconds, it's fair over many
 calls, but it can't tell which particular call was really turned away.**
+
+## Other ways that a report can mislead
+The program gives no warning of these:
+- **Reused ids skew the report.** Each call needs an id of its own for the whole day, across all
+  switches. A later call with the same id is taken for a repeat, and adds no load.
+- **An old hangup with the same id hides a later call,** however early it came. The call is released as
+  soon as it's admitted, so it holds no place.
+- **One stray time moves the log's start or end,** and so changes which calls are cleared. A record
+  that's hours too early starts the carried calls' limits early, and one that's too late clears calls
+  that would have been still up.
+- **A call looks as if it never hung up** if its only hangup came early, before a stretch began.
+- **Some names look alike in the report,** though they're counted apart. Examples are the two ways to
+  write é, and a name that ends in a blank Braille cell.
+- **Right-to-left names can reverse a row's numbers on screen,** though the report's bytes are right.
 
 ## What's proved, and what's tested
 **Each proof covers one step of the replay. That the steps and the replayers fit together is only
