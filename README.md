@@ -166,70 +166,42 @@ The program gives no warning of these:
 
 ## What's proved, and what's tested
 **Each proof covers one step of the replay. That the steps and the replayers fit together is only
-tested.** So the whole of "a call is rejected only if its trunk or account is full when its turn comes"
-and of "no call stays up past its limit" is tested, though their parts are proved.
+tested.** So "a call is rejected only if its trunk or account is full when its turn comes" and "no call
+stays up past its limit" are only tested as a whole.
 
-Proved:
-- **Lines.** In both files, a quote that's open at the end of a line never takes in the next line.
-- **Ceilings.** Each row gives one ceiling, and no account or trunk has two. A trunk that has a ceiling
-  is always found, along with its own account, and no other trunk is.
-- **The log.** Each row becomes one record, with the row's time, event, call id and switch. A setup ties
-  its call to the trunk that it names. It's refused exactly when that trunk has no ceiling, or the call
-  already has a setup on another trunk.
+These steps are proved:
+- **Reading.** An open quote never takes in the next line. No account or trunk has two ceilings. Each
+  row of the log becomes one record, and a setup is tied to the trunk that it names and to that trunk's
+  account.
 - **Carried calls.** A call is carried over only with the option, at most once, and never if it has a
-  setup. It starts at the log's earliest record, and is judged like a setup.
-- **Which calls are carried over.** Finding the hangups that name an account and a trunk is only tested.
-  Of those that were found, each one's call is carried over on that trunk unless it has a setup, and no
-  other call is. The log is refused if a carried call's hangups name a trunk with no ceiling, or two
-  trunks, with the line of one such hangup. No other well-formed hangup is refused.
-- **Limits.** A call's limit is the shorter of the settings that apply to it, each from its trunk, else
-  its account, else the option. It runs from the call's earliest setup, or a carried call's start. The
-  call is due to be cleared at that limit, unless it has hung up by then or the log ends sooner. It's
-  never due at any other time.
-- **Order.** Records and clearings are put in order of time, and none is lost, repeated or changed. At
-  one instant, carried calls go first, then hangups, clearings and setups. Carried calls and setups
-  that tie go by their ids' digests.
-- **Taking turns.** Each record goes to its own switch. A replayer plays each of its records once, and
-  first waits for its turn. If all the replayers do so, the day is played in the order above.
-- **Counts.** Each trunk's and account's count equals the number of calls that it has up. No count or
-  peak is above its ceiling, which rests on a check for room that's made on every admission.
-- **Setups.** A call is admitted exactly when its trunk and its account both have room as they're
-  asked. Both record the same answer, and a rejection names just those that were full. A rejected or
-  repeated setup changes no count.
-- **Hangups and clearings.** Each goes to both its call's trunk and its account. It lowers each count by
-  one if the call is up there, and otherwise changes no count. A call that has hung up or been cleared
-  is never up again, and only one that's up can be cleared.
-- **What became of a record,** such as "admitted" or "duplicate", is what its trunk and account did with
-  it. A count changes only when a record, a carried call's start or a clearing is played.
-- **The lists of calls.** The calls still up, or that never hung up, are just those that are up at their
-  trunk. The cleared calls are just those that their trunk cleared. Each is listed once, with its
-  earliest setup if it has one, and they're oldest first.
+  setup. It starts at the log's earliest record, on the trunk that its hangups name. Finding those
+  hangups is only tested.
+- **Limits.** A call is due to be cleared at the limit that its settings give, unless it has hung up by
+  then or the log ends sooner. It's never due at any other time.
+- **Order.** Records and clearings are put in the order given above, and none is lost, repeated or
+  changed. Each replayer waits for its turn, and plays each of its records once.
+- **Setups.** A call is admitted exactly when its trunk and its account both say that they have room.
+  Both record the same answer, and a rejected or repeated setup changes no count.
+- **Hangups and clearings.** Each goes to both the call's trunk and its account, and lowers a count only
+  if the call is up there. A call that has hung up or been cleared is never up again.
+- **Counts.** Each count equals the number of calls that its trunk or account has up. No count or peak
+  is above its ceiling, which rests on a check for room at every admission.
+- **The lists of calls.** They have just the calls that are up at their trunk, or that it cleared, each
+  once and oldest first.
 
-Checked on every record: a call's trunk and account agree on what the record did.
+The program checks on every record that a call's trunk and account agree on what the record did.
 
-Only tested:
-- The replay as a whole, by comparing generated days with a simple model. That includes the replayers
-  sharing one clock, the replay coming to an end, and getting the same results whatever the order of
-  the rows and their switches, with any settings, and with or without `--carry-over`.
-- That a refusal over carried calls gives the first line at fault.
-- That `--carry-over` makes up for the missing start of a day. One generated stretch, with no lost or
-  early records and with carried calls that all fit, gets the whole day's peaks and rejections.
-- Fairness on coarse times. On a generated day with a busy trunk and a quiet one, cutting the times to
+Everything else is only tested:
+- The whole replay is compared with a simple model on generated days, with any order of rows, any
+  switches and any options. The built program's report is compared with another model's, row by row, on
+  up to 250,000 calls.
+- Simulations race setups, hangups and clearings, and check that they act as if they came one at a time.
+  They check both ceilings and both counts at every step.
+- On one generated stretch, with no lost or early records and with carried calls that all fit,
+  `--carry-over` gets the whole day's peaks and rejections. On one generated day, cutting the times to
   whole seconds moves each trunk's rejections by less than a tenth.
-- That no replayer ever sees a call counted at its trunk but not its account, or the reverse, and that
-  concurrent setups, hangups and clearings act as if they came one at a time. Simulations check both
-  ceilings and both counts at every step. They also race setups that tie, and a clearing with its
-  call's hangups and other calls' setups, which the replay itself never does.
-- That each line after a header is one row, or is blank, or the file is refused with that line's number,
-  on generated files with good and bad quoting.
-- That a column that's nearly `longest` or `lost` is refused, on generated capitals and white space.
-- That names and ids are written whole, and that no cell of over 100 columns widens another row, on
-  generated names on both sides of that width.
-- Reading the options, the CSV and its times, passing them on unchanged, accepting valid ceilings, and
-  starting each account and trunk with its own ceiling.
-- Adding up the rejections, the cleared calls and what became of the records, and writing the report.
-  Every row of the built program's report is compared with a simple model's: on 250,000 calls without
-  settings, on half of them with settings, and on an hour of them with `--carry-over`. Names that differ
-  only in spaces or invisible characters look different in it.
-- The order of listed calls that have the same time, with carried calls first, and which switch is
-  listed for a call that has several setups at one instant.
+- Examples and generated inputs cover reading the options and the files, starting each account and trunk
+  with its own ceiling, and adding up and writing the report.
+
+To run the proofs and the tests, use `stet prove` and `stet test --scripts`. Each module's tests are
+beside it in src/, and the scripts in test/ try the built program.
