@@ -41,7 +41,7 @@ These are the rules that neither SPEC.md nor README.md gives.
 
 ### Replaying
 - A hangup is matched by its id alone, and may come from any switch. Its account and trunk are ignored
-  unless its call is carried over and it gives both.
+  unless its call is carried over and it gives both. Any hangup after its call's earliest is a duplicate.
 - If a hangup comes at or before its setup's time, the setup is judged like any other. If it's admitted,
   the call counts toward the peak and is released in the same step.
 - A record of any kind can start or end the log, even a repeat, a duplicate or a hangup with no setup. A
@@ -61,5 +61,4 @@ These are the rules that neither SPEC.md nor README.md gives.
 - The report has no separate count of the carried calls that were rejected.
 - A name is put in quotes if it could be misread: it's `(all)`, starts with a quote, has a space at
   either end or two in a row, or has a character that can't be seen. Between quotes, there and in a
-  refusal, such a character is written like `\u{200b}`, and `"` and `\` get a backslash. Letters that
-  only look alike, such as a Latin and a Cyrillic a, are shown as they are.
+  refusal, such a character is written like `\u{200b}`, and `"` and `\` get a backslash.

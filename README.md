@@ -12,8 +12,8 @@ To build the program and replay the sample day, run these from the project's top
     tmp/main sample/ceilings.csv sample/day.csv
 
 If no log is named, it's read from standard input. The report gives the peak and the rejections of each
-account and trunk, and lists the calls that never hung up. It ends with a count of what became of the
-records, which [sample/report.txt](sample/report.txt) shows too.
+account and trunk, lists the calls that never hung up, and counts what became of the records. The whole
+of it is in [sample/report.txt](sample/report.txt), and it begins like this:
 
     account  trunk  ceiling  peak  admitted  rejected  trunk full  account full  both full  still up
     acme     (all)        3     3         4         4           1             2          1         1
@@ -115,7 +115,7 @@ Run it with the option:
 
     tmp/main --carry-over sample/ceilings.csv sample/stretch.csv
 
-The report shows that east was full when c3 came:
+The report's first rows show that east was full when c3 came:
 
     account  trunk  ceiling  peak  admitted  rejected  trunk full  account full  both full  still up
     acme     (all)        3     2         2         1           1             0          0         1
@@ -161,7 +161,7 @@ The program gives no warning of these:
   that would have been still up.
 - **A call looks as if it never hung up** if its only hangup came early, before a stretch began.
 - **Some names look alike in the report,** though they're counted apart. Examples are the two ways to
-  write é, and a name that ends in a blank Braille cell.
+  write é, a Latin and a Cyrillic a, and a name that ends in a blank Braille cell.
 - **Right-to-left names can reverse a row's numbers on screen,** though the report's bytes are right.
 
 ## What's proved, and what's tested
