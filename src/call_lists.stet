@@ -14,7 +14,7 @@ fn CallList.includes(self, state: CallState) -> Bool {
 }
 
 // True if the record is a start, and its call belongs in the list by its state at its trunk.
-pub spec fn is_in(list: CallList, record: Record, day: Day, levels: [Level]) -> Bool {
+spec fn is_in(list: CallList, record: Record, day: Day, levels: [Level]) -> Bool {
   record.event.is_start
     and day.route(record.call) is some(route)
     and levels.get(route.trunk) is some(trunk)
