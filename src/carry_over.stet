@@ -64,7 +64,11 @@ fn Day.carry_over(edit self, hangups: [NamedHangup], ceilings: Ceilings) {
   first = @records.min_by(record => record.time) else panic("each hangup is a record")
   for at, hangup in carried {
     invariant @carries_once() and @row_count() == old @records.size
+
+    // The log's own records stay.
     invariant every record in old @records { @records.has(record) }
+
+    // Each new one is a carry-over of one of these calls, at the log's start.
     invariant every record in @records {
       (old @records).has(record)
         or (record.event == :carry_over
@@ -72,6 +76,7 @@ fn Day.carry_over(edit self, hangups: [NamedHangup], ceilings: Ceilings) {
           and hangups.any(other => other.call == record.call))
     }
 
+    // Each hangup so far has had its call carried over, on the trunk that it names.
     invariant every done in carried[..at] {
       @has(done.call, :carry_over)
         and @known_route(done.call) is some(route)
